@@ -1,0 +1,18 @@
+# Notes
+
+## Open questions
+The brief leaves these open. Each has the answer that the program gives today.
+
+- **When is a loop undersized?** When it's closed, and shorter than `--min-loop` cell widths, measured along the pipe.
+- **What happens at the wall's border?** Pipes run off it. Such a path isn't a loop, so it's left alone however short it is.
+- **Must every undersized loop go?** No. One stays if no turn or rewiring of a single tile lowers the count, and the command says how many stayed.
+- **Does "separately colored" mean that no color is used twice?** No. A muralist mixes a few paints, so colors repeat, but never on neighboring paths.
+
+## Rules that must always hold
+1. The tiles cover my whole wall, with no gap and no overlap.
+2. No pipe stops dead or forks: every opening inside the wall meets exactly one partner, even between tiles of different sizes.
+3. Pipes never cross, or even touch.
+4. A path keeps one color from end to end, and the path beside it has another.
+5. A tile is only changed if that leaves fewer undersized loops on the wall.
+6. Where my map is busy the tiles are small, and where it's calm they're as large as will fit.
+7. The same map, options and seed give me the same picture again.
