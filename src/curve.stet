@@ -1,0 +1,165 @@
+// The center line of one pipe inside one tile: a bend, a straight run and another bend. It meets
+// the rim at right angles, so it flows into the next tile without a kink. Lengths are in cells,
+// and points are measured from the tile's top left corner.
+import vectors { Vec2, vec2 }
+import ./rim { side_of, spot_of }
+import ./wiring { TileSize }
+
+pub type Point = Vec2<F64>
+
+// The radius of the arcs in the smallest tile. No pipe bends more sharply.
+const tightest_radius = 0.5
+
+// Anything shorter than this is a rounding error.
+const negligible = 1e-6
+
+// An arc of a quarter turn at most.
+pub data Bend { center: Point, radius: F64, is_clockwise: Bool }
+
+// A straight run, if it has no bend.
+pub data Piece { start: Point, end: Point, bend: Bend? }
+
+pub data Curve { pieces: List<Piece> }
+
+// Joins two openings. With a `roundness` of 1, the bends are as wide as they can be, which gives
+// quarter and half circles. With 0 they're tight, and the pipe goes nearly straight across.
+pub fn between(size: TileSize, first: Int, second: Int, roundness: F64) -> Curve {
+  require first != second and 0.0 <= roundness <= 1.0
+
+  (start, start_inward) = mouth(size, first)
+  (end, end_inward) = mouth(size, second)
+  chord = end - start
+
+  // Each end bends toward the other, and two that face each other don't bend at all.
+  starts_clockwise = start_inward.cross(chord) > 0.0
+  ends_clockwise = end_inward.cross(chord) > 0.0
+  if start_inward.cross(chord) == 0.0 {
+    return Curve { pieces: [Piece { start, end, bend: none }] }
+  }
+
+  is_around_corner = start_inward.dot(end_inward) == 0.0
+  (across, down) = (chord.x.abs(), chord.y.abs())
+  widest = if is_around_corner { min(across, down) } else { max(across, down) / 2.0 }
+  radius = tightest_radius + (widest - tightest_radius) * roundness
+
+  leaving = bend_at(start, start_inward, radius, starts_clockwise)
+  arriving = bend_at(end, end_inward * -1.0, radius, ends_clockwise)
+  heading = common_tangent(leaving, arriving) else chord * (1.0 / chord.length())
+  run_start = leaving.point_heading(heading)
+  run_end = arriving.point_heading(heading)
+  pieces = [
+    Piece { start, end: run_start, bend: leaving },
+    Piece { start: run_start, end: run_end, bend: none },
+    Piece { start: run_end, end, bend: arriving },
+  ]
+
+  Curve { pieces: pieces.filter(piece => (piece.end - piece.start).length() > negligible) }
+}
+
+// Returns where an opening is, and the direction from there into the tile.
+fn mouth(size: TileSize, opening: Int) -> (Point, Point) {
+  spot = spot_of(size, opening)
+  side = side_of(size, opening)
+  (vec2(F64(spot.x), F64(spot.y)) * 0.5, vec2(F64(side.inward_x), F64(side.inward_y)))
+}
+
+// A positive angle turns clockwise, since y grows downward.
+fn rotated(vector: Point, angle: F64) -> Point {
+  vector * angle.cos() + right_of(vector) * angle.sin()
+}
+
+fn right_of(heading: Point) -> Point { vec2(-heading.y, heading.x) }
+
+fn Bend.sign(self) -> F64 {
+  if @is_clockwise { 1.0 } else { -1.0 }
+}
+
+fn bend_at(point: Point, heading: Point, radius: F64, is_clockwise: Bool) -> Bend {
+  to_center = right_of(heading) * if is_clockwise { radius } else { -radius }
+  Bend { center: point + to_center, radius, is_clockwise }
+}
+
+// Returns the point of the bend's circle at which a pipe has this heading.
+fn Bend.point_heading(self, heading: Point) -> Point {
+  @center - right_of(heading) * (@sign() * @radius)
+}
+
+// Returns the heading of a run from one bend to the other, or none if they're on the same circle.
+fn common_tangent(leaving: Bend, arriving: Bend) -> Point? {
+  apart = arriving.center - leaving.center
+  if apart.length() < negligible { return none }
+
+  sideways = arriving.sign() * arriving.radius - leaving.sign() * leaving.radius
+  rotated(apart * (1.0 / apart.length()), -(sideways / apart.length()).asin())
+}
+
+pub fn Piece.length(self) -> F64 {
+  straight = (@end - @start).length()
+  bend = @bend else return straight
+  2.0 * bend.radius * (straight / (2.0 * bend.radius)).asin()
+}
+
+// Returns the point that's `distance` along the piece.
+fn Piece.point_at(self, distance: F64) -> Point {
+  bend = @bend else return @start.mix(@end, distance / @length())
+  bend.center + rotated(@start - bend.center, bend.sign() * distance / bend.radius)
+}
+
+fn Piece.distance_to(self, point: Point) -> F64 {
+  if @bend is some(bend) {
+    outward = point - bend.center
+    is_past_start = bend.sign() * (@start - bend.center).cross(outward) > 0.0
+    is_before_end = bend.sign() * outward.cross(@end - bend.center) > 0.0
+    if is_past_start and is_before_end { return (outward.length() - bend.radius).abs() }
+    return min((point - @start).length(), (point - @end).length())
+  }
+
+  run = @end - @start
+  nearest = ((point - @start).dot(run) / run.length_squared()).clamp(0.0, 1.0)
+  (point - @start.mix(@end, nearest)).length()
+}
+
+// The center lines of two pipes stay at least this far apart.
+pub const clearance = 0.39
+
+// Pipes that come closer than this may be refused. The smallest tile's arcs are 0.414 apart.
+const comfortable_clearance = 0.41
+
+// Walks along this piece. Each step is too short to get within `clearance` of the other, so no
+// close pass can hide between two steps.
+fn Piece.keeps_clear_of(self, other: Piece) -> Bool {
+  length = @length()
+  var walked = 0.0
+  while walked <= length {
+    distance = other.distance_to(@point_at(walked))
+    if distance < comfortable_clearance { return false }
+    walked += distance - clearance
+  }
+
+  true
+}
+
+pub fn Curve.keeps_clear_of(self, other: Curve) -> Bool {
+  @pieces.all(piece => other.pieces.all(other_piece => piece.keeps_clear_of(other_piece)))
+}
+
+pub fn Curve.length(self) -> F64 { @pieces.sum(piece => piece.length()) }
+
+// How hard the pipe is bent, as the energy in a bent rod. Wide arcs have little, and look calm.
+pub fn Curve.strain(self) -> F64 {
+  @pieces.sum(piece => if piece.bend is some(bend) {
+    piece.length() / bend.radius.powi(2)
+  } else {
+    0.0
+  })
+}
+
+pub fn Curve.reversed(self) -> Curve {
+  pieces = @pieces.reversed().map(piece => Piece {
+    start: piece.end,
+    end: piece.start,
+    bend: piece.bend.map(bend => Bend { ..bend, is_clockwise: not bend.is_clockwise }),
+  })
+
+  Curve { pieces }
+}

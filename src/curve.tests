@@ -1,0 +1,73 @@
+import arrays
+import math { pi }
+import ./wiring { tile_sizes }
+
+fn is_near(a: Point, b: Point) -> Bool { (a - b).length() < 1e-4 }
+
+fn Piece.heading_at(self, distance: F64) -> Point {
+  (@point_at(distance + 1e-6) - @point_at(distance)) * 1e6
+}
+
+fn Curve.samples(self) -> List<Point> {
+  @pieces.flat_map(piece => List.filled_by(41, i => piece.point_at(piece.length() * F64(i) / 40.0)))
+}
+
+test "round curves are quarter circles, half circles and straight lines" {
+  expect (between(1, 0, 1, 1.0).length() - pi / 4.0).abs() < 1e-9
+  expect (between(8, 4, 27, 1.0).length() - 4.5 * pi / 2.0).abs() < 1e-9
+  expect (between(4, 0, 3, 1.0).length() - 1.5 * pi).abs() < 1e-9
+  expect between(4, 1, 10, 1.0).length() == 4.0
+}
+
+test "every curve goes smoothly from one opening to the other, and stays in its tile" {
+  size = each(tile_sizes)
+  roundness = each(0.0, 0.2, 0.4, 0.6, 0.8, 1.0)
+  for first in 0..4 * size {
+    for second in 0..4 * size {
+      if first == second { continue }
+      forward = between(size, first, second, roundness)
+      for (curve, from, to) in [(forward, first, second), (forward.reversed(), second, first)] {
+        var (point, heading) = mouth(size, from)
+        for piece in curve.pieces {
+          expect is_near(piece.start, point) and is_near(piece.heading_at(0.0), heading)
+          expect is_near(piece.point_at(piece.length()), piece.end)
+          expect piece.bend is none
+            or piece.bend is some(bend) and piece.length() / bend.radius < pi / 2.0 + 1e-6
+          point = piece.end
+          heading = piece.heading_at(piece.length())
+        }
+
+        (end, inward) = mouth(size, to)
+        expect is_near(point, end) and is_near(heading, inward * -1.0)
+      }
+
+      expect forward.samples().all(p => min(p.x, p.y) > -1e-9 and max(p.x, p.y) < F64(size) + 1e-9)
+    }
+  }
+}
+
+test "opposite fans only clear each other when they're flattened" {
+  expect between(1, 0, 3, 1.0).keeps_clear_of(between(1, 1, 2, 1.0))
+  expect not between(2, 1, 6, 1.0).keeps_clear_of(between(2, 2, 5, 1.0))
+  expect between(2, 1, 6, 0.0).keeps_clear_of(between(2, 2, 5, 0.0))
+}
+
+test "the clearance test agrees with comparing many points" (
+  size: TileSize,
+  ends: [u8; 4],
+  tenths: u8,
+) {
+  [a, b, c, d] = arrays.map(ends, end => Int(end) % (4 * size))
+  if a == b or c == d { return }
+
+  roundness = F64(tenths % 11) / 10.0
+  first = between(size, a, b, roundness)
+  second = between(size, c, d, roundness)
+  others = second.samples()
+  var nearest = F64.infinity()
+  for point in first.samples() {
+    for other in others { nearest = min(nearest, (point - other).length()) }
+  }
+
+  if first.keeps_clear_of(second) { expect nearest >= 0.39 } else { expect nearest < 0.46 }
+}
