@@ -1,0 +1,107 @@
+// A wiring together with the shapes of its pipes. A Pattern is only made if its pipes keep clear of
+// each other, so no tile can have pipes that touch.
+import ./curve { Curve }
+import ./wiring { TileSize, Wiring }
+
+// Lengths are whole numbers of these, so that a loop's length doesn't depend on where it's started.
+pub const units_per_cell = 1000
+
+// From the roundest to the flattest. A wiring gets the first at which its pipes have room.
+const roundnesses = [1.0, 0.8, 0.6, 0.4, 0.2, 0.0]
+
+// `curves` and `lengths` have an item for each opening, which describes the pipe that starts there.
+pub type Pattern {
+  pub readonly wiring: Wiring,
+  pub readonly curves: List<Curve>,
+  pub readonly lengths: List<Int>,
+  pub readonly strain: F64,
+}
+
+// Returns none if the pipes would touch at every roundness.
+fn draw(wiring: Wiring) -> Pattern? {
+  claim if result is some(pattern) { pattern.wiring == wiring }
+
+  for roundness in roundnesses {
+    if draw_with(wiring, roundness) is some(pattern) { return pattern }
+  }
+
+  none
+}
+
+fn draw_with(wiring: Wiring, roundness: F64) -> Pattern? {
+  var curves = List<Curve>(), lengths = List<Int>(), strain = 0.0
+  for opening, partner in wiring.partners {
+    if partner < opening {
+      curves.push(curves[partner].reversed())
+      lengths.push(lengths[partner])
+      continue
+    }
+
+    pipe = curve.between(wiring.size, opening, partner, roundness)
+    for earlier, other in curves {
+      if earlier < wiring.partners[earlier] and not pipe.keeps_clear_of(other) { return none }
+    }
+
+    strain += pipe.strain()
+    lengths.push(to_units(pipe.length()))
+    curves.push(pipe)
+  }
+
+  Pattern { wiring, curves, lengths, strain }
+}
+
+pub fn to_units(cells: F64) -> Int {
+  (cells * F64(units_per_cell)).round().to_int() else panic("a length in a tile is finite")
+}
+
+// Draws each wiring once, however many tiles have it.
+pub type Catalog { drawn: Map<List<Int>, Frozen<Pattern>?> }
+
+pub fn Catalog.new() -> Catalog { Catalog { drawn: Map() } }
+
+// Returns the patterns of those wirings whose pipes have room.
+fn Catalog.patterns(edit self, wirings: [Wiring]) -> List<Frozen<Pattern>> {
+  var found = List<Frozen<Pattern>>()
+  for wiring in wirings {
+    entry =
+      @drawn.get_or_insert_by(wiring.partners, () => draw(wiring).map(made => Frozen.of(made)))
+    if entry is some(pattern) { found.push(pattern) }
+  }
+
+  found
+}
+
+// The patterns that a new tile may have: four fans of arcs, at its corners or moved along its rim.
+pub fn Catalog.starters(edit self, size: TileSize) -> List<Frozen<Pattern>> {
+  var wirings = List<Wiring>()
+  for count in 0..=size {
+    for steps in 0..4 * size {
+      _ = wirings.push_unique(wiring.corner_fans(size, count).turned(steps))
+    }
+  }
+
+  @patterns(wirings)
+}
+
+// The other ways to hang the same tile.
+pub fn Catalog.turns(edit self, wiring: Wiring) -> List<Frozen<Pattern>> {
+  var wirings = List<Wiring>()
+  for quarters in 1..4 {
+    turned = wiring.turned(quarters * wiring.size)
+    if turned != wiring { _ = wirings.push_unique(turned) }
+  }
+
+  @patterns(wirings)
+}
+
+// The ways to swap ends between a pipe at one of `openings` and any other pipe.
+pub fn Catalog.rewirings(edit self, wiring: Wiring, openings: [Int]) -> List<Frozen<Pattern>> {
+  var wirings = List<Wiring>()
+  for opening in openings {
+    for other in 0..wiring.partners.size {
+      if wiring.rejoined(opening, other) is some(rejoined) { _ = wirings.push_unique(rejoined) }
+    }
+  }
+
+  @patterns(wirings)
+}

@@ -1,0 +1,52 @@
+import ./wiring { corner_fans, tile_sizes }
+
+test "every size can start as any of its corner fans" {
+  size = each(tile_sizes)
+  var catalog = Catalog.new()
+  starters = catalog.starters(size)
+  for count in 0..=size {
+    expect starters.any(it => it.wiring == corner_fans(size, count))
+  }
+}
+
+test "pipes are full arcs where there's room, and flatter where there isn't" {
+  expect draw(corner_fans(4, 2))?.lengths.first_items(4) == [785, 2356, 2356, 785]
+  expect draw_with(corner_fans(4, 4), 1.0) is none
+  expect draw(corner_fans(4, 4)) is not none
+}
+
+test "a wiring whose pipes have no room is refused" {
+  // Two straight pipes would graze a U-turn on either side of them.
+  expect draw(corner_fans(2, 0).turned(1)) is none
+}
+
+test "a pipe has the same length from either end" {
+  var catalog = Catalog.new()
+  for pattern in catalog.starters(each(tile_sizes)) {
+    for opening, partner in pattern.wiring.partners {
+      expect pattern.lengths[opening] == pattern.lengths[partner]
+      expect pattern.lengths[opening] == to_units(pattern.curves[opening].length())
+    }
+  }
+}
+
+test "turns leave out those that look the same" {
+  var catalog = Catalog.new()
+  expect catalog.turns(corner_fans(1, 1)).map(it => it.wiring) == [corner_fans(1, 0)]
+  expect catalog.turns(corner_fans(4, 2)).is_empty()
+}
+
+test "a rewiring changes the chosen pipe and one other" {
+  var catalog = Catalog.new()
+  before = corner_fans(8, 4)
+  rewirings = catalog.rewirings(before, [2])
+  expect not rewirings.is_empty()
+  for pattern in rewirings {
+    var changed = List<Int>()
+    for opening, partner in pattern.wiring.partners {
+      if partner != before.partners[opening] { changed.push(opening) }
+    }
+
+    expect changed.size == 4 and changed.has(2)
+  }
+}
