@@ -1,0 +1,126 @@
+// Divides the wall into square tiles.
+import ./wiring { TileSize, tile_sizes }
+
+// A side of the wall, in cells. The limit keeps the picture's coordinates within 32 bits.
+pub type WallSize = Int where 1 <= it <= 1_000_000
+
+type Coordinate = Int where 0 <= it < 1_000_000
+
+// `x` and `y` are those of its top left cell.
+pub data Square { x: Coordinate, y: Coordinate, size: TileSize }
+
+pub fn Square.covers(self, x: Int, y: Int) -> Bool { @x <= x < @x + @size and @y <= y < @y + @size }
+
+// A tile is known by its position in `squares`. `owners[y][x]` is the tile that covers a cell.
+pub type Layout {
+  pub readonly width: WallSize,
+  pub readonly height: WallSize,
+  pub readonly squares: List<Square>,
+  owners: List<List<Int>>,
+}
+  claim is_grid(@owners, @width, @height)
+  claim owners_match(@owners, @squares, @width, @height)
+  claim every y in 0..@height {
+    every x in 0..@width { @owners[y][x] != vacant }
+  }
+
+const vacant = -1
+
+spec fn is_grid(owners: [List<Int>], width: Int, height: Int) -> Bool {
+  owners.size == height and every y in 0..height { owners[y].size == width }
+}
+
+// Every square is on the wall, and owns just the cells that it covers.
+spec fn owners_match(owners: [List<Int>], squares: [Square], width: Int, height: Int) -> Bool {
+  is_grid(owners, width, height)
+    and squares.all(square => square.x + square.size <= width and square.y + square.size <= height)
+    and every y in 0..height {
+      every x in 0..width {
+        vacant <= owners[y][x] < squares.size
+          and every tile in 0..squares.size { squares[tile].covers(x, y) == (owners[y][x] == tile) }
+      }
+    }
+}
+
+// Gives each cell the largest tile that `largest_at` allows for all of that tile's cells. A tile
+// sits at a multiple of its own size, so that it's a quarter of the place of a larger one.
+pub fn divide(width: WallSize, height: WallSize, largest_at: fn(Int, Int) -> TileSize) -> Layout {
+  claim result.width == width and result.height == height
+
+  var squares = List<Square>(), owners = List.filled(height, List.filled(width, vacant))
+  for y in 0..height {
+    invariant owners_match(owners, squares, width, height)
+    invariant every row in 0..y {
+      every column in 0..width { owners[row][column] != vacant }
+    }
+
+    for x in 0..width {
+      invariant owners_match(owners, squares, width, height)
+      invariant every row in 0..y {
+        every column in 0..width { owners[row][column] != vacant }
+      }
+
+      invariant every column in 0..x { owners[y][column] != vacant }
+
+      if owners[y][x] != vacant { continue }
+      var square = Square { x, y, size: 1 }
+      for size in tile_sizes {
+        invariant square.x == x and square.y == y and has_room(owners, square, width, height)
+
+        larger = Square { x, y, size }
+        is_aligned = x % size == 0 and y % size == 0
+        if is_aligned
+            and has_room(owners, larger, width, height)
+            and is_allowed(larger, largest_at) {
+          square = larger
+        }
+      }
+
+      mark(edit owners, square, squares.size)
+      squares.push(square)
+    }
+  }
+
+  Layout { width, height, squares, owners }
+}
+
+fn has_room(owners: [List<Int>], square: Square, width: WallSize, height: WallSize) -> Bool {
+  square.x + square.size <= width
+    and square.y + square.size <= height
+    and every y in square.y..square.y + square.size {
+      every x in square.x..square.x + square.size { owners[y][x] == vacant }
+    }
+}
+
+fn is_allowed(square: Square, largest_at: fn(Int, Int) -> TileSize) -> Bool {
+  for y in square.y..square.y + square.size {
+    for x in square.x..square.x + square.size {
+      if largest_at(x, y) < square.size { return false }
+    }
+  }
+
+  true
+}
+
+fn mark(edit owners: List<List<Int>>, square: Square, tile: Int) {
+  claim owners.size == (old owners).size
+  claim every y in 0..owners.size {
+    owners[y].size == (old owners)[y].size and every x in 0..owners[y].size {
+      owners[y][x] == if square.covers(x, y) { tile } else { (old owners)[y][x] }
+    }
+  }
+
+  for y in square.y..square.y + square.size {
+    for x in square.x..square.x + square.size { owners[y][x] = tile }
+  }
+}
+
+pub fn Layout.tile_at(self, x: Int, y: Int) -> Int {
+  require 0 <= x < @width and 0 <= y < @height
+
+  // Every cell of the wall is under exactly one tile.
+  claim 0 <= result < @squares.size
+  claim every tile in 0..@squares.size { @squares[tile].covers(x, y) == (tile == result) }
+
+  @owners[y][x]
+}
