@@ -1,0 +1,83 @@
+// How the openings of neighboring tiles meet. Openings are a cell apart on tiles of every size, so
+// a large tile's side lines up with those of the small tiles along it.
+import ./layout { Layout, Square }
+import ./rim { Side, Spot, side_of, spot_of }
+
+// One of a tile's openings.
+pub data Opening { tile: Int, number: Int }
+
+pub fn exists(layout: Layout, opening: Opening) -> Bool {
+  0 <= opening.tile < layout.squares.size
+    and 0 <= opening.number < 4 * layout.squares[opening.tile].size
+}
+
+// Measured from the wall's top left corner.
+pub fn spot_on_wall(layout: Layout, opening: Opening) -> Spot {
+  require exists(layout, opening)
+
+  square = layout.squares[opening.tile]
+  spot = spot_of(square.size, opening.number)
+  Spot { x: 2 * square.x + spot.x, y: 2 * square.y + spot.y }
+}
+
+fn is_on_border(layout: Layout, spot: Spot) -> Bool {
+  spot.x == 0 or spot.y == 0 or spot.x == 2 * layout.width or spot.y == 2 * layout.height
+}
+
+// Returns the opening that this one meets, or none at the wall's border.
+pub fn across(layout: Layout, opening: Opening) -> Opening? {
+  require exists(layout, opening)
+  claim (result is none) == is_on_border(layout, spot_on_wall(layout, opening))
+  claim if result is some(partner) {
+    exists(layout, partner)
+      and partner.tile != opening.tile
+      and spot_on_wall(layout, partner) == spot_on_wall(layout, opening)
+  }
+
+  spot = spot_on_wall(layout, opening)
+  if is_on_border(layout, spot) { return none }
+
+  // Half a cell outward from the opening is the middle of the neighbor's cell.
+  side = side_of(layout.squares[opening.tile].size, opening.number)
+  x = (spot.x - side.inward_x) / 2
+  y = (spot.y - side.inward_y) / 2
+  tile = layout.tile_at(x, y)
+
+  // The neighbor can't reach back over the seam, so its cell is on its rim.
+  prove layout.tile_at(x + side.inward_x, y + side.inward_y) == opening.tile
+  prove not layout.squares[tile].covers(x + side.inward_x, y + side.inward_y)
+  Opening { tile, number: number_facing(layout.squares[tile], side, x, y) }
+}
+
+// Returns the opening at the square's cell (x, y) that faces another tile's `side`.
+fn number_facing(square: Square, side: Side, x: Int, y: Int) -> Int {
+  match side {
+    :bottom => x - square.x
+    :left => square.size + y - square.y
+    :top => 3 * square.size - 1 - (x - square.x)
+    :right => 4 * square.size - 1 - (y - square.y)
+  }
+}
+
+// No pipe forks: any two openings in the same place are each other's partners.
+pub proof fn only_partners_meet(layout: Layout, a: Opening, b: Opening) {
+  require exists(layout, a) and exists(layout, b) and a != b
+  require spot_on_wall(layout, a) == spot_on_wall(layout, b)
+  claim across(layout, a) == b and across(layout, b) == a
+
+  found_across(layout, a, b)
+  found_across(layout, b, a)
+}
+
+proof fn found_across(layout: Layout, a: Opening, b: Opening) {
+  require exists(layout, a) and exists(layout, b) and a != b
+  require spot_on_wall(layout, a) == spot_on_wall(layout, b)
+  claim across(layout, a) == b
+
+  spot = spot_on_wall(layout, a)
+  side_a = side_of(layout.squares[a.tile].size, a.number)
+  side_b = side_of(layout.squares[b.tile].size, b.number)
+  prove layout.tile_at((spot.x + side_a.inward_x) / 2, (spot.y + side_a.inward_y) / 2) == a.tile
+  prove layout.tile_at((spot.x + side_b.inward_x) / 2, (spot.y + side_b.inward_y) / 2) == b.tile
+  prove side_a.inward_x == -side_b.inward_x and side_a.inward_y == -side_b.inward_y
+}
