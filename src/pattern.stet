@@ -31,7 +31,7 @@ fn draw(wiring: Wiring) -> Pattern? {
 fn draw_with(wiring: Wiring, roundness: F64) -> Pattern? {
   var curves = List<Curve>(), lengths = List<Int>(), strain = 0.0
   for opening, partner in wiring.partners {
-    if partner < opening {
+    if partner < curves.size {  // This pipe was already drawn from its other end.
       curves.push(curves[partner].reversed())
       lengths.push(lengths[partner])
       continue

@@ -1,0 +1,60 @@
+// A layout with a pattern on each of its tiles.
+import random { Rng }
+import ./layout { Layout }
+import ./pattern { Catalog, Pattern }
+import ./seams { Opening }
+import ./wiring { TileSize, tile_sizes }
+
+pub type Wall { pub readonly layout: Layout, pub readonly patterns: List<Frozen<Pattern>> }
+  // Every opening of every tile has a pipe.
+  claim @patterns.size == @layout.squares.size
+  claim every tile in 0..@patterns.size {
+    @patterns[tile].wiring.size == @layout.squares[tile].size
+  }
+
+// How strongly a new tile prefers wide, even arcs. With 0, every starting pattern is as likely.
+const calm_preference = 4
+
+// The patterns that new tiles of one size choose from.
+data Choices { patterns: List<Frozen<Pattern>>, weights: List<F64> }
+
+fn choices_for(size: TileSize, edit catalog: Catalog) -> Choices {
+  patterns = catalog.starters(size)
+  Choices { weights: patterns.map(pattern => pattern.strain.powi(-calm_preference)), patterns }
+}
+
+// Gives each tile a random pattern.
+pub fn Wall.new(take layout: Layout, edit catalog: Catalog, edit rng: Rng) -> Wall {
+  var by_size = Map<TileSize, Choices>()
+  for size in tile_sizes { by_size[size] = choices_for(size, edit catalog) }
+
+  var patterns = List<Frozen<Pattern>>()
+  for tile, square in layout.squares {
+    invariant patterns.size == tile
+    invariant every done in 0..tile { patterns[done].wiring.size == layout.squares[done].size }
+
+    choices = by_size.get(square.size) else panic("every size is listed")
+    pattern = choices.patterns[rng.weighted(choices.weights) else panic("corner fans always fit")]
+    if pattern.wiring.size != square.size { panic("starters are of the size that's asked for") }
+    patterns.push(pattern)
+  }
+
+  Wall { layout, patterns }
+}
+
+pub fn Wall.replace(edit self, tile: Int, take pattern: Frozen<Pattern>) {
+  require 0 <= tile < @patterns.size and pattern.wiring.size == @layout.squares[tile].size
+
+  @patterns[tile] = pattern
+}
+
+// Returns where the pipe that enters a tile at `entry` leaves it.
+pub fn Wall.exit(self, entry: Opening) -> Opening {
+  Opening { tile: entry.tile, number: @patterns[entry.tile].wiring.partners[entry.number] }
+}
+
+// Returns where that pipe enters the next tile, or none if it runs off the wall.
+pub fn Wall.next(self, entry: Opening) -> Opening? { seams.across(@layout, @exit(entry)) }
+
+// The length of that pipe within its tile, in the units of pattern.stet.
+pub fn Wall.length(self, entry: Opening) -> Int { @patterns[entry.tile].lengths[entry.number] }
