@@ -44,7 +44,12 @@ pub fn between(size: TileSize, first: Int, second: Int, roundness: F64) -> Curve
 
   leaving = bend_at(start, start_inward, radius, starts_clockwise)
   arriving = bend_at(end, end_inward * -1.0, radius, ends_clockwise)
-  heading = common_tangent(leaving, arriving) else chord * (1.0 / chord.length())
+  tangent = common_tangent(leaving, arriving)
+  if tangent is none and is_around_corner {
+    return Curve { pieces: [Piece { start, end, bend: leaving }] }
+  }
+
+  heading = tangent else chord * (1.0 / chord.length())  // A half circle is split in the middle.
   run_start = leaving.point_heading(heading)
   run_end = arriving.point_heading(heading)
   pieces = [

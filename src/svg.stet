@@ -1,0 +1,69 @@
+// Writes the picture. Only numbers and this file's own constants go in, so nothing needs escaping.
+import ./coloring { ColorCount }
+import ./curve { Point }
+import ./layout { Square }
+import ./paths { Path }
+import ./pattern { to_units, units_per_cell }
+import ./wall { Wall }
+
+pub const paint_count: ColorCount = 8
+
+pub table Palette | background: Str | paints: [Str; 8] {
+  night           | "#141a2b"
+    | ["#ef6f51", "#f4b942", "#2fb8a6", "#5b9be0", "#f2e6cf", "#d9669f", "#9bcb5c", "#9c84e0"]
+  plaster         | "#f4ecdc"
+    | ["#c4452d", "#1f4e79", "#dd9a1f", "#2a8577", "#2b2a33", "#d9798a", "#7a8f35", "#7b4a8c"]
+  lagoon          | "#07262e"
+    | ["#19a7a0", "#f3ead3", "#3b7fc4", "#8fe0c8", "#ff8a65", "#86c5f0", "#e6c467", "#4f9d5d"]
+}
+
+// In cells. It's less than the clearance between center lines, so pipes never touch.
+const pipe_width = 0.35
+
+expect pipe_width < curve.clearance
+
+const pixels_per_cell = 24
+
+// Each path is a single element with a single stroke, so it can't change color on the way.
+pub fn render(wall: Wall, paths: [Path], palette: Palette) -> Text {
+  (width, height) = (wall.layout.width, wall.layout.height)
+  (right, bottom) = (width * units_per_cell, height * units_per_cell)
+  var svg = """
+    <svg xmlns="http://www.w3.org/2000/svg" width="{width * pixels_per_cell}" height="{height * pixels_per_cell}" viewBox="0 0 {right} {bottom}">
+    <rect width="{right}" height="{bottom}" fill="{palette.background}"/>
+    <g fill="none" stroke-width="{to_units(pipe_width)}" stroke-linejoin="round">
+
+    """
+
+  colors = coloring.choose(wall, paths, paint_count)
+  for index, path in paths {
+    svg.add("<path stroke=\"{palette.paints[colors[index]]}\" d=\"{outline(wall, path)}\"/>\n")
+  }
+
+  svg.add("</g>\n</svg>\n")
+  svg
+}
+
+fn outline(wall: Wall, path: Path) -> Text {
+  var commands = ""
+  for entry in path.entries {
+    square = wall.layout.squares[entry.tile]
+    for piece in wall.patterns[entry.tile].curves[entry.number].pieces {
+      if commands.is_empty() { commands.add("M{place(square, piece.start)}") }
+      if piece.bend is some(bend) {
+        radius = to_units(bend.radius)
+        sweep = if bend.is_clockwise { 1 } else { 0 }
+        commands.add(" A{radius},{radius},0,0,{sweep},{place(square, piece.end)}")
+      } else {
+        commands.add(" L{place(square, piece.end)}")
+      }
+    }
+  }
+
+  if path.is_loop { commands.add(" Z") }
+  commands
+}
+
+fn place(square: Square, point: Point) -> Text {
+  "{square.x * units_per_cell + to_units(point.x)},{square.y * units_per_cell + to_units(point.y)}"
+}
