@@ -4,8 +4,12 @@ import server/scenarios {
 }
 
 fn with_tool(scene: fn()) {
-  files = [("calm", ".\n"), ("busy", "#\n"), ("typo", "..\n.o\n"), ("old.svg", "old")]
-  scenarios.run(main, autostart: false, files: files.map(x => (x.0, x.1.bytes)), scene)
+  scenarios.run(
+    main,
+    autostart: false,
+    files: [("calm", ".\n"), ("busy", "#\n"), ("typo", "..\n.o\n"), ("old.svg", "old")],
+    scene,
+  )
 }
 
 fn failure(exit_code: u8, message: Str) -> CommandResult {

@@ -64,3 +64,7 @@ pub fn model_paths(wall: Wall) -> List<(Bool, Int)> {
   for pipe in joints { loose_ends.get_or_insert(joined.find(pipe), 0) -= 2 }
   totals.map((path, length) => (loose_ends.get(path) == 0, length)).sorted()
 }
+
+pub fn model_undersized(wall: Wall, min_loop: Int) -> Int {
+  model_paths(wall).count(((is_loop, length)) => is_loop and length < 1000 * min_loop)
+}

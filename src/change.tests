@@ -1,0 +1,35 @@
+import ./samples { Sample, model_undersized }
+
+test "a turn absorbs a ring, but only if it's undersized" {
+  var catalog = Catalog.new()
+  wall = samples.drawn([`/\`, `\/`])  // The ring is 3.14 cells long.
+  change = propose(wall, 0, 4, edit catalog) else panic("the ring is undersized")
+  expect change.kind == :turn and change.absorbed == 1
+  expect propose(wall, 0, 3, edit catalog) is none
+}
+
+test "joining two rings absorbs both, unless the joined loop is undersized too" {
+  var catalog = Catalog.new()
+  wall = samples.drawn([`/\\`, `\/\`, `\\/`])
+  expect propose(wall, 4, 6, edit catalog)?.absorbed == 2
+  expect propose(wall, 4, 7, edit catalog)?.absorbed == 1
+}
+
+test "a change that leaves the count as it was, or raises it, is refused" {
+  var catalog = Catalog.new()
+  dumbbell = samples.drawn([`/\\`, `\\\`, `\\/`])  // Turning the middle would cut it in two.
+  expect propose(dumbbell, 4, each(0, 4, 7, Int.max_value()), edit catalog) is none
+}
+
+test "each proposal lowers the whole wall's count by what it says" (sample: Sample, min_loop: u8) {
+  var catalog = Catalog.new()
+  var wall = sample.wall(edit catalog)
+  var count = model_undersized(wall, min_loop)
+  for tile in 0..wall.patterns.size {
+    change = propose(wall, tile, min_loop, edit catalog) else continue
+    wall.replace(tile, change.pattern)
+    after = model_undersized(wall, min_loop)
+    expect after < count and after == count - change.absorbed
+    count = after
+  }
+}
