@@ -2,6 +2,7 @@
 import cli
 import io
 import system
+import ./change { MinLoop }
 import ./layout { WallSize }
 import ./mural { Design, Mural }
 import ./sketch { Sketch }
@@ -16,6 +17,7 @@ data Options {
   out: cli.File?,             // save the picture here, and don't print it
   width: WallSize = 80,       // the wall's width, in the smallest tiles
   height: WallSize = 48,      // the wall's height, in the smallest tiles
+  min_loop: MinLoop = 24,     // absorb loops that are shorter than this many of the smallest tiles
   seed: Int = 1,              // each seed gives another picture
   palette: Palette = :night,  // the colors
 }
@@ -34,7 +36,16 @@ fn would_overwrite_map(options: Options) -> Bool {
 }
 
 fn summary(mural: Mural) -> Text {
-  "{mural.tiles.with_noun("tile", "tiles")}, {mural.paths.with_noun("path", "paths")}"
+  tally = mural.undersized
+  parts = [
+    mural.tiles.with_noun("tile", "tiles"),
+    mural.paths.with_noun("path", "paths"),
+    tally.found.with_noun("undersized loop", "undersized loops"),
+  ]
+
+  turns = tally.turns.with_noun("turn", "turns")
+  rewirings = tally.rewirings.with_noun("rewiring", "rewirings")
+  "{parts.join(", ")} found, {tally.left.with_commas()} left after {turns} and {rewirings}"
 }
 
 fn report(exit_code: u8, message: Str) -> u8 {
@@ -56,6 +67,7 @@ fn main() -> u8 {
   design = Design {
     width: options.width,
     height: options.height,
+    min_loop: options.min_loop,
     seed: options.seed,
     palette: options.palette,
   }

@@ -43,6 +43,22 @@ test "a seed gives the same picture again, printed or saved, and another seed do
   })
 }
 
+test "loops are absorbed up to the size that's asked for" with scenarios {
+  with_tool(() => {
+    untouched = run_command("busy --width 16 --height 16 --min-loop 0")
+    expect untouched.stdout.contains(" Z")
+    expect untouched.stderr.ends_with(
+      " 0 undersized loops found, 0 left after 0 turns and 0 rewirings\n"
+    )
+
+    joined = run_command("busy --width 16 --height 16 --min-loop 9223372036854775807")
+    expect joined.exit_code == 0 and not joined.stdout.contains(" Z")
+    expect joined.stderr.contains(
+      " 32 paths, {untouched.stdout.count(" Z")} undersized loops found, 0 left "
+    )
+  })
+}
+
 test "a palette changes the colors" with scenarios {
   with_tool(() => {
     expect run_command("--width 2 --height 2 --palette plaster").stdout.contains(`fill="#f4ecdc"`)
@@ -59,7 +75,9 @@ test "mistakes are explained, and write nothing" with scenarios {
     expect run_command("lost") == failure(2, `"lost": no such file or folder`)
     expect run_command("calm -o ./calm") == failure(2, "--out is the map")
     expect run_command("calm -o lost/wall.svg").exit_code == 3
-    for arguments in ["--width 0", "--height 1000001", "--palette mud", "--seed x"] {
+    for arguments in [
+      "--width 0", "--height 1000001", "--palette mud", "--seed x", "--min-loop -1",
+    ] {
       expect run_command(arguments).exit_code == 2
     }
 

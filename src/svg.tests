@@ -1,8 +1,10 @@
 // These tests read the SVG back and measure it, without the geometry that drew it.
 import math { tau }
+import random
 import vectors { vec2 }
 import ./pattern { Catalog }
 import ./samples { Sample }
+import ./absorb
 
 // A pipe as it's drawn, with points at most `spacing` apart. They're in the SVG's units.
 data Stroke { color: Text, points: List<Point>, is_closed: Bool }
@@ -123,6 +125,13 @@ test "a picture of one tile" {
 test "drawn pipes never touch, and only end at the border" (sample: Sample) {
   var catalog = Catalog.new()
   expect_sound_picture(sample.wall(edit catalog))
+}
+
+test "that still holds after tiles are turned and rewired" (sample: Sample, min_loop: u8) {
+  var catalog = Catalog.new(), rng = random.new(sample.seed)
+  var wall = sample.wall(edit catalog)
+  _ = absorb.absorb(edit wall, min_loop, edit catalog, edit rng)
+  expect_sound_picture(wall)
 }
 
 test "a palette's paints differ from each other and from the wall" {

@@ -1,0 +1,55 @@
+// Changes one tile after another, until no single change would remove another undersized loop.
+import random { Rng }
+import ./change { MinLoop }
+import ./paths { Path }
+import ./pattern { Catalog }
+import ./wall { Wall }
+
+// `found` and `left` count the undersized loops before and after.
+pub data Tally { found: Int, left: Int, turns: Int = 0, rewirings: Int = 0 }
+
+pub fn absorb(edit wall: Wall, min_loop: MinLoop, edit catalog: Catalog, edit rng: Rng) -> Tally {
+  var loops = undersized_loops(wall, min_loop)
+  var tally = Tally { found: loops.size, left: loops.size }
+  loop {
+    var changed = Set<Int>()
+    rng.shuffle(edit loops)
+    for path in loops {
+      // If one of its tiles has changed, this loop may be gone. If it isn't, the next round has it.
+      if path.entries.any(entry => changed.has(entry.tile)) { continue }
+
+      for tile in tiles_to_try(wall, path, edit rng) {
+        accepted = change.propose(wall, tile, min_loop, edit catalog) else continue
+        wall.replace(tile, accepted.pattern)
+        _ = changed.add(tile)
+        tally.left -= accepted.absorbed
+        match accepted.kind {
+          :turn => tally.turns += 1
+          :rewiring => tally.rewirings += 1
+        }
+
+        break
+      }
+    }
+
+    if changed.is_empty() { return tally }
+
+    loops = undersized_loops(wall, min_loop)
+    if loops.size != tally.left {
+      panic("the changes didn't absorb the loops that they counted")
+    }
+  }
+}
+
+fn undersized_loops(wall: Wall, min_loop: MinLoop) -> List<Path> {
+  var loops = paths.trace(wall)
+  loops.retain(path => path.is_loop and change.is_short(path.length, min_loop))
+  loops
+}
+
+// Small tiles come first, so that the wide arcs of large ones are disturbed as little as possible.
+fn tiles_to_try(wall: Wall, path: Path, edit rng: Rng) -> List<Int> {
+  var tiles = Set.of(path.entries.map(entry => entry.tile)).keys()
+  rng.shuffle(edit tiles)
+  tiles.sorted_by(tile => wall.layout.squares[tile].size)
+}

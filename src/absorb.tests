@@ -1,0 +1,29 @@
+import ./samples { Sample, model_undersized }
+
+test "a field of rings is absorbed by turning tiles" {
+  var catalog = Catalog.new(), rng = random.new(each(0..5))
+  var wall = samples.drawn([`/\/\`, `\/\/`, `/\/\`, `\/\/`])
+  tally = absorb(edit wall, 100, edit catalog, edit rng)
+  expect tally == Tally { found: 5, left: 0, turns: 5, rewirings: 0 }
+}
+
+test "the tally is true, and no change that would help is left" (sample: Sample, min_loop: u8) {
+  var catalog = Catalog.new(), rng = random.new(sample.seed)
+  var wall = sample.wall(edit catalog)
+  before = model_undersized(wall, min_loop)
+  tally = absorb(edit wall, min_loop, edit catalog, edit rng)
+
+  expect tally.found == before and tally.left == model_undersized(wall, min_loop)
+  expect tally.turns + tally.rewirings <= tally.found - tally.left
+  for tile in 0..wall.patterns.size {
+    expect change.propose(wall, tile, min_loop, edit catalog) is none
+  }
+}
+
+test "with a minimum of 0, nothing changes" (sample: Sample) {
+  var catalog = Catalog.new(), rng = random.new(sample.seed)
+  var wall = sample.wall(edit catalog)
+  before = wall.patterns.map(pattern => pattern.wiring)
+  expect absorb(edit wall, 0, edit catalog, edit rng) == Tally { found: 0, left: 0 }
+  expect wall.patterns.map(pattern => pattern.wiring) == before
+}
