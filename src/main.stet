@@ -17,7 +17,7 @@ data Options {
   out: cli.File?,             // save the picture here, and don't print it
   width: WallSize = 80,       // the wall's width, in the smallest tiles
   height: WallSize = 48,      // the wall's height, in the smallest tiles
-  min_loop: MinLoop = 24,     // absorb loops that are shorter than this many of the smallest tiles
+  min_loop: MinLoop = 16,     // absorb loops that are shorter than this many of the smallest tiles
   seed: Int = 1,              // each seed gives another picture
   palette: Palette = :night,  // the colors
 }

@@ -18,7 +18,7 @@ pub table Palette | background: Str | paints: [Str; 8] {
 }
 
 // In cells. It's less than the clearance between center lines, so pipes never touch.
-const pipe_width = 0.35
+const pipe_width = 0.32
 
 expect pipe_width < curve.clearance
 

@@ -113,7 +113,7 @@ test "a picture of one tile" {
   expect render(wall, paths.trace(wall), :plaster) == """
     <svg xmlns="http://www.w3.org/2000/svg" width="24" height="24" viewBox="0 0 1000 1000">
     <rect width="1000" height="1000" fill="#f4ecdc"/>
-    <g fill="none" stroke-width="350" stroke-linejoin="round">
+    <g fill="none" stroke-width="320" stroke-linejoin="round">
     <path stroke="#1f4e79" d="M500,0 A500,500,0,0,1,0,500"/>
     <path stroke="#c4452d" d="M1000,500 A500,500,0,0,0,500,1000"/>
     </g>
