@@ -37,6 +37,7 @@ fn draw_with(wiring: Wiring, roundness: F64) -> Pattern? {
       continue
     }
 
+    prove opening != partner
     pipe = curve.between(wiring.size, opening, partner, roundness)
     for earlier, other in curves {
       if earlier < wiring.partners[earlier] and not pipe.keeps_clear_of(other) { return none }
