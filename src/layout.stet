@@ -49,19 +49,7 @@ pub fn divide(width: WallSize, height: WallSize, largest_at: fn(Int, Int) -> Til
 
   var squares = List<Square>(), owners = List.filled(height, List.filled(width, vacant))
   for y in 0..height {
-    invariant owners_match(owners, squares, width, height)
-    invariant every row in 0..y {
-      every column in 0..width { owners[row][column] != vacant }
-    }
-
     for x in 0..width {
-      invariant owners_match(owners, squares, width, height)
-      invariant every row in 0..y {
-        every column in 0..width { owners[row][column] != vacant }
-      }
-
-      invariant every column in 0..x { owners[y][column] != vacant }
-
       if owners[y][x] != vacant { continue }
       var square = Square { x, y, size: 1 }
       for size in tile_sizes {

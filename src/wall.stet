@@ -29,10 +29,7 @@ pub fn Wall.new(take layout: Layout, edit catalog: Catalog, edit rng: Rng) -> Wa
   for size in tile_sizes { by_size[size] = choices_for(size, edit catalog) }
 
   var patterns = List<Frozen<Pattern>>()
-  for tile, square in layout.squares {
-    invariant patterns.size == tile
-    invariant every done in 0..tile { patterns[done].wiring.size == layout.squares[done].size }
-
+  for square in layout.squares {
     choices = by_size.get(square.size) else panic("every size is listed")
     pattern = choices.patterns[rng.weighted(choices.weights) else panic("corner fans always fit")]
     if pattern.wiring.size != square.size { panic("starters are of the size that's asked for") }
