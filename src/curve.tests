@@ -1,4 +1,3 @@
-import arrays
 import math { pi }
 import ./wiring { tile_sizes }
 
@@ -57,7 +56,7 @@ test "the clearance test agrees with comparing many points" (
   ends: [u8; 4],
   tenths: u8,
 ) {
-  [a, b, c, d] = arrays.map(ends, end => Int(end) % (4 * size))
+  [a, b, c, d] = ends.map(end => Int(end) % (4 * size)) else panic("there are four ends")
   if a == b or c == d { return }
 
   roundness = F64(tenths % 11) / 10.0
