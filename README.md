@@ -32,7 +32,7 @@ A wall of a million cells takes about 2 seconds and up to 350 MB. A huge `--min-
 
 **Proved**
 - Every cell of the wall is under exactly one tile, and no tile sticks out.
-- Every opening inside the wall is in the same place as exactly one other, on another tile, and that's the one that is found across the seam. An opening on the border has none.
+- Every opening inside the wall is in the same place as exactly one other, on another tile, and that's the one that is found across the seam. An opening on the border has none. That the picture draws each opening in that place is only tested.
 - Each tile joins all of its openings in pairs, and no two pairs interleave around its rim, which would force a crossing. For a rewiring, that's because it's checked on every call.
 - A change is only chosen if fewer undersized loops are counted through that tile with it than without. The counting is only tested.
 
