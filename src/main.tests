@@ -25,6 +25,15 @@ test "with no arguments it prints a picture" with scenarios {
   })
 }
 
+test "the map and every option reach the picture" with scenarios {
+  design = Design { width: 21, height: 10, min_loop: 5, seed: 3, palette: :lagoon }
+  picture = mural.paint(sketch.parse("#4.\n5.."), design)
+  with_tool(() => {
+    arguments = "- --width 21 --height 10 --min-loop 5 --seed 3 --palette lagoon"
+    expect run_command(arguments, input: "#4.\n5..").stdout == picture.svg
+  })
+}
+
 test "the map decides how many tiles there are" with scenarios {
   with_tool(() => {
     expect run_command("calm --width 8 --height 8").stderr.contains(" 1 tile, 16 paths")

@@ -1,0 +1,121 @@
+// These tests go from a map to the finished picture, and look for the rules in what's written.
+import ./layout { Square }
+import ./samples { Side }
+import ./strokes { Stroke, read_strokes }
+
+data Job { width: Side, height: Side, min_loop: u8, seed: u16, palette: Palette }
+
+fn Job.design(self) -> Design {
+  Design { width: @width, height: @height, min_loop: @min_loop, seed: @seed, palette: @palette }
+}
+
+// Half of the marks are calm, so that there's room for large tiles.
+fn Job.sketch(self) -> Sketch {
+  var rng = random.new(@seed), text = ""
+  columns = 1 + rng.below(4)
+  for _ in 0..1 + rng.below(4) {
+    for _ in 0..columns { text.add_int(rng.below(2) * rng.below(10)) }
+    text.add("\n")
+  }
+
+  sketch.parse(text) catch _ { panic("rows of digits are a map") }
+}
+
+// Returns the tiles that the map asks for. Unlike `divide`, it quarters the squares that won't do.
+fn model_tiles(map: Sketch, width: WallSize, height: WallSize) -> List<Square> {
+  var tiles = List<Square>(), waiting = List<Square>()
+  for y in 0..height by 8 {
+    for x in 0..width by 8 { waiting.push(Square { x, y, size: 8 }) }
+  }
+
+  while waiting.pop() is some(square) {
+    Square { x, y, size } = square
+    if x >= width or y >= height { continue }
+    cells = List.filled_by(size * size, i => (x + i % size, y + i / size))
+    if cells.all(
+      ((a, b)) => a < width and b < height and map.largest_at(width, height, a, b) >= size
+    ) {
+      tiles.push(square)
+      continue
+    }
+
+    half = size / 2
+    for i in 0..4 {
+      waiting.push(Square { x: x + i % 2 * half, y: y + i / 2 * half, size: half })
+    }
+  }
+
+  tiles
+}
+
+// Returns the stroke that has a joint at each of a tile's openings, in order around its rim.
+fn strokes_around(tile: Square, stroke_at: Map<(Int, Int), Int>) -> List<Int> {
+  var found = List<Int>(), x = 1000 * tile.x, y = 1000 * tile.y
+  for (right, down) in [(500, 0), (0, 500), (-500, 0), (0, -500)] {
+    for _ in 0..tile.size {
+      found.push(
+        stroke_at.get((x + right, y + down)) else panic("no pipe is at an opening of {tile}")
+      )
+      (x, y) = (x + 2 * right, y + 2 * down)
+    }
+  }
+
+  found
+}
+
+fn by_joint(strokes: [Stroke]) -> Map<(Int, Int), Int> {
+  var stroke_at = Map<(Int, Int), Int>()
+  for index, stroke in strokes {
+    for joint in stroke.joints {
+      x = joint.x.to_int() else panic("not a number")
+      y = joint.y.to_int() else panic("not a number")
+      stroke_at[(x, y)] = index
+    }
+  }
+
+  stroke_at
+}
+
+// The picture has a joint at every opening of the tiles that the map asks for, and has no more
+// tiles than those. Strokes that are side by side there differ in color.
+fn expect_tiles_and_colors(map: Sketch, design: Design) {
+  picture = paint(map, design)
+  strokes = read_strokes(picture.svg)
+  tiles = model_tiles(map, design.width, design.height)
+  expect picture.tiles == tiles.size and picture.paths == strokes.size
+  expect strokes.all(stroke => design.palette.paints.has(stroke.color))
+
+  stroke_at = by_joint(strokes)
+  for tile in tiles {
+    around = strokes_around(tile, stroke_at)
+    for number, stroke in around {
+      beside = around[(number + 1) % around.size]
+      expect beside == stroke or strokes[beside].color != strokes[stroke].color
+    }
+  }
+}
+
+test "the picture's tiles follow the map, and its neighbors differ in color" (job: Job) {
+  expect_tiles_and_colors(job.sketch(), job.design())
+}
+
+test "that holds with one busy corner, and however many loops are absorbed" {
+  map = sketch.parse(each("#..\n...", "..#\n...", "...\n#..", "...\n..#"))
+  min_loop = each(0, 16, Int.max_value())
+  expect_tiles_and_colors(map, Design { width: 35, height: 17, min_loop, seed: 1, palette: :night })
+}
+
+// A loop that's within a part in 500 of the limit is too close to call by measuring the picture.
+fn expect_undersized(svg: Str, min_loop: Int, count: Int) {
+  lengths = read_strokes(svg).filter(stroke => stroke.is_closed).map(stroke => stroke.length())
+  expect lengths.count(length => length < 0.998 * F64(min_loop)) <= count
+  expect count <= lengths.count(length => length < 1.002 * F64(min_loop))
+}
+
+test "the tally counts the loops in the pictures before and after absorbing" (job: Job) {
+  before = paint(job.sketch(), Design { ..job.design(), min_loop: 0 })
+  after = paint(job.sketch(), job.design())
+  expect_undersized(before.svg, job.min_loop, after.undersized.found)
+  expect_undersized(after.svg, job.min_loop, after.undersized.left)
+  expect after.undersized.left < after.undersized.found or after.svg == before.svg
+}
