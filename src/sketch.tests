@@ -1,3 +1,5 @@
+import random
+
 fn first_row(text: Str, width: WallSize) -> List<Int> {
   sketch = parse(text)
   List.filled_by(width, x => Int(sketch.largest_at(width, 1, x, 0)))
@@ -18,6 +20,57 @@ test "busier marks ask for smaller tiles" {
 test "a rough map is stretched and blended" {
   expect first_row(".#", 10) == [8, 8, 8, 8, 4, 2, 1, 1, 1, 1]
   expect first_row("5", 3) == [2, 2, 2]
+}
+
+test "rows are blended as columns are" {
+  sketch = parse(".\n#")
+  expect List.filled_by(10, y => Int(sketch.largest_at(1, 10, 0, y)))
+    == [8, 8, 8, 8, 4, 2, 1, 1, 1, 1]
+}
+
+// A mark's share of a cell, out of `2 * cells`. It falls evenly with the distance between their
+// middles, and is nothing at the next mark.
+fn model_share(cell: Int, cells: Int, mark: Int, marks: Int) -> Int {
+  middle = ((2 * cell + 1) * marks).clamp(cells, (2 * marks - 1) * cells)
+  max(2 * cells - (middle - (2 * mark + 1) * cells).abs(), 0)
+}
+
+// Weighs every mark in whole numbers, and looks the level up in README.md's table. A blend that's
+// exactly halfway between two levels may go either way, so there are two answers.
+fn Sketch.model_sizes(self, width: Int, height: Int, x: Int, y: Int) -> [Int; 2] {
+  var total = 0
+  for row, levels in @rows {
+    for column, level in levels {
+      total += level * model_share(x, width, column, levels.size)
+        * model_share(y, height, row, @rows.size)
+    }
+  }
+
+  whole = 4 * width * height
+  sizes = [8, 8, 8, 4, 4, 2, 2, 1, 1, 1]
+  [sizes[(total + whole / 2 - 1) / whole], sizes[(total + whole / 2) / whole]]
+}
+
+type Marks = Int where 1 <= it <= 6
+
+test "a cell's tile is that of an exact blend, whether the map is finer than the wall or rougher" (
+  columns: Marks,
+  rows: Marks,
+  seed: u16,
+) {
+  var rng = random.new(seed)
+  sketch = Sketch {
+    rows: List.filled_by(rows, _ => List.filled_by(columns, _ => Level(rng.below(10)))),
+  }
+
+  for width in [1, 3, 16, 1_000_000] {
+    for height in [1, 4, 13, 1_000_000] {
+      for _ in 0..20 {
+        (x, y) = (rng.below(width), rng.below(height))
+        expect sketch.model_sizes(width, height, x, y).has(sketch.largest_at(width, height, x, y))
+      }
+    }
+  }
 }
 
 test "the map's first row is the top of the wall" {
