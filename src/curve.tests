@@ -1,4 +1,5 @@
 import math { pi }
+import ./pattern { roundnesses }
 import ./wiring { tile_sizes }
 
 fn is_near(a: Point, b: Point) -> Bool { (a - b).length() < 1e-4 }
@@ -20,7 +21,7 @@ test "round curves are quarter circles, half circles and straight lines" {
 
 test "every curve goes smoothly from one opening to the other, and stays in its tile" {
   size = each(tile_sizes)
-  roundness = each(0.0, 0.2, 0.4, 0.6, 0.8, 1.0)
+  roundness = each(roundnesses)
   for first in 0..4 * size {
     for second in 0..4 * size {
       if first == second { continue }
@@ -41,6 +42,27 @@ test "every curve goes smoothly from one opening to the other, and stays in its 
       }
 
       expect forward.samples().all(p => min(p.x, p.y) > -1e-9 and max(p.x, p.y) < F64(size) + 1e-9)
+    }
+  }
+}
+
+// Nothing measures two tiles' pipes against each other as the program runs, so this tries every
+// curve that a tile can have. It's given the whole clearance as its width, which is more than a
+// pipe's.
+test "both edges of every pipe stay in its tile, so it can't touch one across a seam" {
+  size = each(tile_sizes)
+  roundness = each(roundnesses)
+  for second in 0..4 * size {
+    for first in 0..second {
+      for piece in between(size, first, second, roundness).pieces {
+        for step in 0..=20 {
+          distance = piece.length() * F64(step) / 20.0
+          sideways = right_of(piece.heading_at(distance)) * (clearance / 2.0)
+          for edge in [piece.point_at(distance) + sideways, piece.point_at(distance) - sideways] {
+            expect min(edge.x, edge.y) > -1e-6 and max(edge.x, edge.y) < F64(size) + 1e-6
+          }
+        }
+      }
     }
   }
 }

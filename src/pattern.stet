@@ -7,14 +7,28 @@ import ./wiring { TileSize, Wiring }
 pub const units_per_cell = 1000
 
 // From the roundest to the flattest. A wiring gets the first at which its pipes have room.
-const roundnesses = [1.0, 0.8, 0.6, 0.4, 0.2, 0.0]
+pub const roundnesses = [1.0, 0.8, 0.6, 0.4, 0.2, 0.0]
 
 // `curves` and `lengths` have an item for each opening, which describes the pipe that starts there.
 pub type Pattern {
   pub readonly wiring: Wiring,
   pub readonly curves: List<Curve>,
-  pub readonly lengths: List<Int>,
+  pub readonly lengths: List<Size>,
   pub readonly strain: F64,
+}
+  claim @curves.size == @wiring.partners.size and @lengths.size == @wiring.partners.size
+  // A pipe is as long from either end.
+  claim every opening, partner in @wiring.partners { @lengths[opening] == @lengths[partner] }
+  claim are_clear(@curves, @wiring.partners)
+
+// Every two pipes have passed the clearance test. Each is measured as it's drawn from its lower
+// end.
+spec fn are_clear(curves: [Curve], partners: [Int]) -> Bool {
+  curves.size <= partners.size and every b in 0..curves.size {
+    every a in 0..b {
+      if a < partners[a] and b < partners[b] { curves[b].keeps_clear_of(curves[a]) }
+    }
+  }
 }
 
 // Returns none if the pipes would touch at every roundness.
@@ -29,8 +43,15 @@ fn draw(wiring: Wiring) -> Pattern? {
 }
 
 fn draw_with(wiring: Wiring, roundness: F64) -> Pattern? {
-  var curves = List<Curve>(), lengths = List<Int>(), strain = 0.0
+  var curves = List<Curve>(), lengths = List<Size>(), strain = 0.0
   for opening, partner in wiring.partners {
+    invariant curves.size == opening and lengths.size == opening
+    invariant every a in 0..opening {
+      if wiring.partners[a] < opening { lengths[a] == lengths[wiring.partners[a]] }
+    }
+
+    invariant are_clear(curves, wiring.partners)
+
     if partner < curves.size {  // This pipe was already drawn from its other end.
       curves.push(curves[partner].reversed())
       lengths.push(lengths[partner])
@@ -57,11 +78,19 @@ pub fn to_units(cells: F64) -> Int {
 
 // Draws each wiring once, however many tiles have it.
 pub type Catalog { drawn: Map<List<Int>, Frozen<Pattern>?> }
+  // A wiring never gets the pattern of another.
+  claim every partners, entry in @drawn {
+    if entry is some(pattern) { pattern.wiring.partners == partners }
+  }
 
 pub fn Catalog.new() -> Catalog { Catalog { drawn: Map() } }
 
 // Returns the patterns of those wirings whose pipes have room.
 fn Catalog.patterns(edit self, wirings: [Wiring]) -> List<Frozen<Pattern>> {
+  claim every pattern in result {
+    any wiring in wirings { pattern.wiring == wiring }
+  }
+
   var found = List<Frozen<Pattern>>()
   for wiring in wirings {
     entry =
@@ -86,6 +115,8 @@ pub fn Catalog.starters(edit self, size: TileSize) -> List<Frozen<Pattern>> {
 
 // The other ways to hang the same tile.
 pub fn Catalog.turns(edit self, wiring: Wiring) -> List<Frozen<Pattern>> {
+  claim every pattern in result { pattern.wiring.size == wiring.size }
+
   var wirings = List<Wiring>()
   for quarters in 1..4 {
     turned = wiring.turned(quarters * wiring.size)
@@ -97,6 +128,8 @@ pub fn Catalog.turns(edit self, wiring: Wiring) -> List<Frozen<Pattern>> {
 
 // The ways to swap ends between a pipe at one of `openings` and any other pipe.
 pub fn Catalog.rewirings(edit self, wiring: Wiring, openings: [Int]) -> List<Frozen<Pattern>> {
+  claim every pattern in result { pattern.wiring.size == wiring.size }
+
   var wirings = List<Wiring>()
   for opening in openings {
     for other in 0..wiring.partners.size {
