@@ -1,4 +1,6 @@
 // Divides the wall into square tiles.
+part proofs/layout
+
 import ./wiring { TileSize, tile_sizes }
 
 // A side of the wall, in cells. The limit keeps the picture's coordinates within 32 bits.
@@ -42,25 +44,72 @@ spec fn owners_match(owners: [List<Int>], squares: [Square], width: Int, height:
     }
 }
 
+spec fn is_aligned(square: Square) -> Bool {
+  square.x % square.size == 0 and square.y % square.size == 0
+}
+
+// None of the square's cells asks for a smaller tile.
+spec fn is_calm(square: Square, largest_at: fn(Int, Int) -> TileSize) -> Bool {
+  every y in square.y..square.y + square.size {
+    every x in square.x..square.x + square.size {
+      if largest_at(x, y) returns largest { square.size <= largest }
+    }
+  }
+}
+
+spec fn would_do(
+  square: Square,
+  width: Int,
+  height: Int,
+  largest_at: fn(Int, Int) -> TileSize,
+) -> Bool {
+  is_aligned(square)
+    and square.x + square.size <= width
+    and square.y + square.size <= height
+    and is_calm(square, largest_at)
+}
+
+// The square would do as a tile, and no larger one would do in its place.
+pub spec fn is_largest(
+  square: Square,
+  width: Int,
+  height: Int,
+  largest_at: fn(Int, Int) -> TileSize,
+) -> Bool {
+  opaque
+  would_do(square, width, height, largest_at) and every other: Square {
+    if other.covers(square.x, square.y) and would_do(other, width, height, largest_at) {
+      other.size <= square.size
+    }
+  }
+}
+
 // Gives each cell the largest tile that `largest_at` allows for all of that tile's cells. A tile
 // sits at a multiple of its own size, so that it's a quarter of the place of a larger one.
 pub fn divide(width: WallSize, height: WallSize, largest_at: fn(Int, Int) -> TileSize) -> Layout {
   claim result.width == width and result.height == height
+  claim every square in result.squares { is_largest(square, width, height, largest_at) }
 
   var squares = List<Square>(), owners = List.filled(height, List.filled(width, vacant))
   for y in 0..height {
-    for x in 0..width {
-      if owners[y][x] != vacant { continue }
-      var square = Square { x, y, size: 1 }
-      for size in tile_sizes {
-        invariant square.x == x and square.y == y and has_room(owners, square, width, height)
+    invariant owners_match(owners, squares, width, height)
+    invariant every square in squares { is_largest(square, width, height, largest_at) }
 
-        larger = Square { x, y, size }
-        is_aligned = x % size == 0 and y % size == 0
-        if is_aligned
-            and has_room(owners, larger, width, height)
-            and is_allowed(larger, largest_at) {
-          square = larger
+    for x in 0..width {
+      invariant owners_match(owners, squares, width, height)
+      invariant every square in squares { is_largest(square, width, height, largest_at) }
+
+      if owners[y][x] != vacant { continue }
+      square = largest_from(x, y, owners, width, height, largest_at)
+      prove is_largest(square, width, height, largest_at) by {
+        prove every other: Square {
+          if other.covers(x, y) and would_do(other, width, height, largest_at) {
+            other.size <= square.size
+          }
+        } by {
+          still_free(other, x, y, owners, squares, width, height)
+          prove owners[other.y][other.x] == vacant
+          prove other.x == x and other.y == y
         }
       }
 
@@ -72,6 +121,43 @@ pub fn divide(width: WallSize, height: WallSize, largest_at: fn(Int, Int) -> Til
   Layout { width, height, squares, owners }
 }
 
+// Returns the largest tile that can go on vacant cells, with its top left one at (x, y).
+fn largest_from(
+  x: Coordinate,
+  y: Coordinate,
+  owners: [List<Int>],
+  width: WallSize,
+  height: WallSize,
+  largest_at: fn(Int, Int) -> TileSize,
+) -> Square {
+  proved require is_grid(owners, width, height)
+    and x < width
+    and y < height
+    and owners[y][x] == vacant
+  claim result.x == x and result.y == y
+  claim has_room(owners, result, width, height) and would_do(result, width, height, largest_at)
+  claim every other: Square {
+    if other.x == x
+        and other.y == y
+        and has_room(owners, other, width, height)
+        and would_do(other, width, height, largest_at) {
+      other.size <= result.size
+    }
+  }
+
+  for size in reverse tile_sizes {
+    square = Square { x, y, size }
+    if x % size == 0
+        and y % size == 0
+        and has_room(owners, square, width, height)
+        and is_allowed(square, largest_at) {
+      return square
+    }
+  }
+
+  panic("the smallest tile goes anywhere")
+}
+
 fn has_room(owners: [List<Int>], square: Square, width: WallSize, height: WallSize) -> Bool {
   square.x + square.size <= width
     and square.y + square.size <= height
@@ -81,6 +167,8 @@ fn has_room(owners: [List<Int>], square: Square, width: WallSize, height: WallSi
 }
 
 fn is_allowed(square: Square, largest_at: fn(Int, Int) -> TileSize) -> Bool {
+  claim result == is_calm(square, largest_at)
+
   for y in square.y..square.y + square.size {
     for x in square.x..square.x + square.size {
       if largest_at(x, y) < square.size { return false }
