@@ -48,6 +48,23 @@ pub fn across(layout: Layout, opening: Opening) -> Opening? {
   Opening { tile, number: number_facing(layout.squares[tile], side, x, y) }
 }
 
+// What `across` returns, as a value for claims. An opening that doesn't exist has no partner.
+pub spec fn partner_of(layout: Layout, opening: Opening) -> Opening? {
+  opaque
+  if exists(layout, opening) { across(layout, opening) } else { none }
+}
+
+pub proof fn partners_are_mutual(layout: Layout, opening: Opening) {
+  claim if partner_of(layout, opening) is some(partner) {
+    exists(layout, opening)
+      and exists(layout, partner)
+      and partner.tile != opening.tile
+      and partner_of(layout, partner) == opening
+  }
+
+  if partner_of(layout, opening) is some(partner) { only_partners_meet(layout, opening, partner) }
+}
+
 // Returns the opening at the square's cell (x, y) that faces another tile's `side`.
 fn number_facing(square: Square, side: Side, x: Int, y: Int) -> Int {
   match side {

@@ -2,7 +2,7 @@
 import random { Rng }
 import ./layout { Layout }
 import ./pattern { Catalog, Pattern }
-import ./seams { Opening }
+import ./seams { Opening, exists, partner_of }
 import ./wiring { TileSize, tile_sizes }
 
 pub type Wall { pub readonly layout: Layout, pub readonly patterns: List<Frozen<Pattern>> }
@@ -47,11 +47,47 @@ pub fn Wall.replace(edit self, tile: Int, take pattern: Frozen<Pattern>) {
 
 // Returns where the pipe that enters a tile at `entry` leaves it.
 pub fn Wall.exit(self, entry: Opening) -> Opening {
+  claim result == @far_end(entry)
+
   Opening { tile: entry.tile, number: @patterns[entry.tile].wiring.partners[entry.number] }
 }
 
 // Returns where that pipe enters the next tile, or none if it runs off the wall.
-pub fn Wall.next(self, entry: Opening) -> Opening? { seams.across(@layout, @exit(entry)) }
+pub fn Wall.next(self, entry: Opening) -> Opening? {
+  claim result == @onward(entry)
+
+  seams.across(@layout, @exit(entry))
+}
 
 // The length of that pipe within its tile, in the units of pattern.stet.
-pub fn Wall.length(self, entry: Opening) -> Int { @patterns[entry.tile].lengths[entry.number] }
+pub fn Wall.length(self, entry: Opening) -> Int {
+  claim result == @span(entry)
+
+  @patterns[entry.tile].lengths[entry.number]
+}
+
+// Claims use these three in place of the three above, since they have a value for any opening.
+
+pub spec fn Wall.far_end(self, entry: Opening) -> Opening {
+  opaque
+  if not exists(@layout, entry) { return entry }
+  Opening { ..entry, number: @patterns[entry.tile].wiring.partners[entry.number] }
+}
+
+pub spec fn Wall.onward(self, entry: Opening) -> Opening? { partner_of(@layout, @far_end(entry)) }
+
+pub spec fn Wall.span(self, entry: Opening) -> Int {
+  opaque
+
+  claim result >= 0
+
+  if exists(@layout, entry) { @patterns[entry.tile].lengths[entry.number] } else { 0 }
+}
+
+pub proof fn pipes_have_two_ends(wall: Wall, entry: Opening) {
+  claim wall.far_end(wall.far_end(entry)) == entry and wall.far_end(entry).tile == entry.tile
+  claim wall.span(wall.far_end(entry)) == wall.span(entry)
+  claim if exists(wall.layout, entry) {
+    exists(wall.layout, wall.far_end(entry)) and wall.far_end(entry) != entry
+  }
+}
