@@ -1,6 +1,7 @@
 // Changes one tile after another, until no single change would remove another undersized loop.
 import random { Rng }
 import ./change { MinLoop }
+import ./loops { tracing_counts, undersized_count }
 import ./paths { Path }
 import ./pattern { Catalog }
 import ./wall { Wall }
@@ -9,6 +10,8 @@ import ./wall { Wall }
 pub data Tally { found: Int, left: Int, turns: Int = 0, rewirings: Int = 0 }
 
 pub fn absorb(edit wall: Wall, min_loop: MinLoop, edit catalog: Catalog, edit rng: Rng) -> Tally {
+  claim result.found == undersized_count(old wall, min_loop)
+
   var loops = undersized_loops(wall, min_loop)
   var tally = Tally { found: loops.size, left: loops.size }
   loop {
@@ -42,7 +45,10 @@ pub fn absorb(edit wall: Wall, min_loop: MinLoop, edit catalog: Catalog, edit rn
 }
 
 fn undersized_loops(wall: Wall, min_loop: MinLoop) -> List<Path> {
+  claim result.size == undersized_count(wall, min_loop)
+
   var loops = paths.trace(wall)
+  proof tracing_counts(wall, min_loop, loops)
   loops.retain(path => path.is_loop and change.is_short(path.length, min_loop))
   loops
 }
