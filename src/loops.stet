@@ -1,6 +1,6 @@
 // What "the number of undersized loops on the wall" means, for claims. It's defined by walking
 // along the pipes, and owes nothing to the code that counts them. None of this is built.
-part proofs/loops, proofs/tracing
+part proofs/loops, proofs/tracing, proofs/one_tile
 
 import ./paths { Path, has_what_it_meets, is_tracing, is_whole }
 import ./pattern { units_per_cell }
@@ -77,4 +77,18 @@ spec fn openings_before(wall: Wall, tiles: Size) -> [Opening] {
 pub spec fn undersized_count(wall: Wall, min_loop: Int) -> Int {
   opaque
   one_per_loop(wall, min_loop, openings_before(wall, wall.layout.squares.size)).size
+}
+
+// It's on an undersized loop, and is that loop's lowest opening on its tile.
+pub spec fn is_lowest(wall: Wall, min_loop: Int, start: Opening) -> Bool {
+  opaque
+  is_undersized(wall, min_loop, start)
+    and every number in 0..start.number { not leads_to(wall, start, Opening { ..start, number }) }
+}
+
+// How many undersized loops have one of a tile's first `count` openings.
+pub spec fn count_through(wall: Wall, min_loop: Int, tile: Size, count: Size) -> Int {
+  if count == 0 { return 0 }
+  count_through(wall, min_loop, tile, count - 1)
+    + Int(is_lowest(wall, min_loop, Opening { tile, number: count - 1 }))
 }

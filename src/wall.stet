@@ -41,8 +41,19 @@ pub fn Wall.new(take layout: Layout, edit catalog: Catalog, edit rng: Rng) -> Wa
 
 pub fn Wall.replace(edit self, tile: Int, take pattern: Frozen<Pattern>) {
   require 0 <= tile < @patterns.size and pattern.wiring.size == @layout.squares[tile].size
+  claim identical(self, (old self).with_pattern(tile, pattern))
 
   @patterns[tile] = pattern
+}
+
+// The wall as it would be after `replace`.
+pub spec fn Wall.with_pattern(self, tile: Int, pattern: Frozen<Pattern>) -> Wall {
+  if not @fits(tile, pattern) { return self }
+  Wall { layout: @layout, patterns: @patterns.with_item_at(tile, pattern) }
+}
+
+pub spec fn Wall.fits(self, tile: Int, pattern: Pattern) -> Bool {
+  0 <= tile < @patterns.size and pattern.wiring.size == @layout.squares[tile].size
 }
 
 // Returns where the pipe that enters a tile at `entry` leaves it.
