@@ -10,7 +10,18 @@ import ./wall { Wall }
 pub data Tally { found: Int, left: Int, turns: Int = 0, rewirings: Int = 0 }
 
 pub fn absorb(edit wall: Wall, min_loop: MinLoop, edit catalog: Catalog, edit rng: Rng) -> Tally {
+  // A tile is only changed if that leaves fewer undersized loops on the whole wall.
+  claim before Wall.replace(current, tile, pattern) {
+    undersized_count(current.with_pattern(tile, pattern), min_loop)
+      < undersized_count(current, min_loop)
+  }
+
+  // The tally is true, and the tiles stay where they are.
   claim result.found == undersized_count(old wall, min_loop)
+  claim result.left == undersized_count(wall, min_loop)
+  claim result.turns + result.rewirings <= result.found - result.left
+  claim if result.left == result.found { identical(wall, old wall) }
+  claim identical(wall.layout, old wall.layout)
 
   var loops = undersized_loops(wall, min_loop)
   var tally = Tally { found: loops.size, left: loops.size }

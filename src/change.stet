@@ -1,8 +1,15 @@
 // Decides whether to change one tile. A change can only make or break loops that pass through that
 // tile, so counting those before and after says what it does to the count on the whole wall.
+part proofs/change
+
+import ./loops {
+  Steps, are_same_outside, avoids, closes, count_through, distance, is_lowest, is_on_walk,
+  is_short_lap, is_undersized, laps_repeat, leads_to, only_loops_through_change, reached,
+  undersized_count, walk_is_kept, walks_add, within_lap,
+}
 import ./pattern { Catalog, Pattern, units_per_cell }
-import ./seams { Opening }
-import ./wall { Wall }
+import ./seams { Opening, exists, partner_of, partners_are_mutual }
+import ./wall { Wall, pipes_have_two_ends }
 
 // A loop is undersized if it's shorter than this many cells.
 pub type MinLoop = Int where it >= 0
@@ -18,19 +25,37 @@ data Detour { returns_at: Int, length: Int }
 
 // All that matters about the rest of the wall. It has a detour for each of the tile's openings,
 // or none where the path runs off the wall or is already too long to be an undersized loop.
-data Surroundings { detours: List<Detour?>, min_loop: MinLoop }
+type Surroundings { detours: List<Detour?>, min_loop: MinLoop, tile: Size, wall: ProofOnly<Wall> }
+  claim @tile < @wall.layout.squares.size and @detours.size == 4 * @wall.layout.squares[@tile].size
+  claim every number, detour in @detours {
+    is_detour(@wall, @min_loop, Opening { tile: @tile, number }, detour)
+  }
 
-fn surroundings_of(wall: Wall, tile: Int, min_loop: MinLoop) -> Surroundings {
+fn surroundings_of(wall: Wall, tile: Size, min_loop: MinLoop) -> Surroundings {
+  claim identical(result.wall, wall) and result.tile == tile and result.min_loop == min_loop
+
   openings = 4 * wall.layout.squares[tile].size
   detours =
     List.filled_by(openings, number => detour_from(wall, Opening { tile, number }, min_loop))
-  Surroundings { detours, min_loop }
+  Surroundings { detours, min_loop, tile, wall: proof_only(wall) }
 }
 
 fn detour_from(wall: Wall, exit: Opening, min_loop: MinLoop) -> Detour? {
-  var entry = try seams.across(wall.layout, exit), length = 0
+  claim is_detour(wall, min_loop, exit, result)
+
+  first = try seams.across(wall.layout, exit)
+  var entry = first, length = 0
+  spec var steps = Steps { count: 0 }
   while entry.tile != exit.tile {
+    invariant steps.count >= 0 and avoids(wall, exit.tile, first, steps.count)
+    invariant reached(wall, first, steps.count) == entry
+      and distance(wall, first, steps.count) == length
+
     length += wall.length(entry)
+    spec steps = Steps { count: steps.count + 1 }
+    prove reached(wall, first, steps.count) == wall.onward(entry)
+      and distance(wall, first, steps.count) == length
+    prove avoids(wall, exit.tile, first, steps.count)
     if not is_short(length, min_loop) { return none }
     entry = try wall.next(entry)
   }
@@ -38,22 +63,53 @@ fn detour_from(wall: Wall, exit: Opening, min_loop: MinLoop) -> Detour? {
   Detour { returns_at: entry.number, length }
 }
 
+// How many undersized loops would pass through the tile if it had this pattern.
+spec fn Surroundings.count_with(self, pattern: Frozen<Pattern>) -> Int {
+  count_through(@wall.with_pattern(@tile, pattern), @min_loop, @tile, @detours.size)
+}
+
 // Returns the undersized loops that would pass through the tile if it had this pattern. Each is the
 // list of openings by which it enters the tile.
-fn Surroundings.undersized_loops(self, pattern: Pattern) -> List<List<Int>> {
-  var loops = List<List<Int>>()
+fn Surroundings.undersized_loops(self, pattern: Frozen<Pattern>) -> List<List<Int>> {
+  proved require @wall.fits(@tile, pattern)
+  claim result.size == @count_with(pattern)
+
+  var found = List<List<Int>>()
   for start in 0..@detours.size {
-    if @undersized_loop_from(pattern, start) is some(entries) { loops.push(entries) }
+    invariant found.size
+      == count_through(@wall.with_pattern(@tile, pattern), @min_loop, @tile, start)
+
+    if @undersized_loop_from(pattern, start) is some(entries) { found.push(entries) }
   }
 
-  loops
+  found
 }
 
 // A loop is only found from its lowest opening, so that it's counted once.
-fn Surroundings.undersized_loop_from(self, pattern: Pattern, start: Int) -> List<Int>? {
+fn Surroundings.undersized_loop_from(self, pattern: Frozen<Pattern>, start: Int) -> List<Int>? {
+  proved require @wall.fits(@tile, pattern) and 0 <= start < @detours.size
+  spec changed = @wall.with_pattern(@tile, pattern)
+  spec first = Opening { tile: @tile, number: start }
+  claim (result is not none) == is_lowest(changed, @min_loop, first)
+
+  proof same_but_for_tile(@wall, @tile, pattern)
+  proof sets_out(changed, first)
   var entries = List<Int>(), entry = start, length = 0
   loop {
+    invariant length >= 0 and is_on_way(changed, first, entry, length)
+
     exit = pattern.wiring.partners[entry]
+    prove changed.far_end(Opening { tile: @tile, number: entry })
+      == Opening { tile: @tile, number: exit }
+    prove changed.span(Opening { tile: @tile, number: entry }) == pattern.lengths[entry]
+    proof detour_is_kept(
+      @wall,
+      changed,
+      @min_loop,
+      Opening { tile: @tile, number: exit },
+      @detours[exit],
+    )
+    proof next_pass(changed, @min_loop, first, entry, length, @detours[exit])
     if min(entry, exit) < start { return none }
 
     detour = try @detours[exit]
@@ -72,18 +128,22 @@ pub type Kind = turn | rewiring
 pub data Change { kind: Kind, pattern: Frozen<Pattern>, absorbed: Int }
 
 // Returns the calmest of the candidates that leave fewer undersized loops than `current` does.
-fn Surroundings.choose(self, current: Pattern, candidates: [(Kind, Frozen<Pattern>)]) -> Change? {
+fn Surroundings.choose(
+  self,
+  current: Frozen<Pattern>,
+  candidates: [(Kind, Frozen<Pattern>)],
+) -> Change? {
+  proved require @wall.fits(@tile, current)
+    and every candidate in candidates { @wall.fits(@tile, candidate.1) }
   claim if result is some(change) {
     change.absorbed >= 1
-      and @undersized_loops(change.pattern).size + change.absorbed
-        == @undersized_loops(current).size
+      and @wall.fits(@tile, change.pattern)
+      and @count_with(change.pattern) + change.absorbed == @count_with(current)
   }
 
   // No candidate that would help is passed over.
   claim if result is none {
-    every i in 0..candidates.size {
-      @undersized_loops(candidates[i].1).size >= @undersized_loops(current).size
-    }
+    every i in 0..candidates.size { @count_with(candidates[i].1) >= @count_with(current) }
   }
 
   before = @undersized_loops(current).size
@@ -100,10 +160,22 @@ fn Surroundings.choose(self, current: Pattern, candidates: [(Kind, Frozen<Patter
 
 // Returns a turn or a rewiring of the tile that leaves fewer undersized loops, if there is one.
 pub fn propose(wall: Wall, tile: Int, min_loop: MinLoop, edit catalog: Catalog) -> Change? {
+  require 0 <= tile < wall.patterns.size
+  claim if result is some(change) {
+    change.absorbed >= 1
+      and undersized_count(wall.with_pattern(tile, change.pattern), min_loop)
+        == undersized_count(wall, min_loop) - change.absorbed
+  }
+
   current = wall.patterns[tile]
   surroundings = surroundings_of(wall, tile, min_loop)
   on_loops = surroundings.undersized_loops(current).flat_map(entries => entries)
   turns = catalog.turns(current.wiring).map(pattern => (Kind.turn, pattern))
   rewirings = catalog.rewirings(current.wiring, on_loops).map(pattern => (Kind.rewiring, pattern))
-  surroundings.choose(current, turns + rewirings)
+  chosen = try surroundings.choose(current, turns + rewirings)
+
+  proof same_but_for_tile(wall, tile, chosen.pattern)
+  proof only_loops_through_change(wall, wall.with_pattern(tile, chosen.pattern), min_loop, tile)
+  prove identical(wall.with_pattern(tile, current), wall)
+  chosen
 }
