@@ -1,18 +1,49 @@
 // Chooses a color for each path. Two paths are neighbors if they use openings that are next to each
 // other on some tile's rim, and neighbors never get the same color.
-import ./paths { Path }
-import ./wall { Wall }
+import ./paths { Path, is_tracing }
+import ./seams { Opening, exists }
+import ./wall { Wall, pipes_have_two_ends }
 
 // Paths don't cross, so their neighbors form a planar graph, and six colors are always enough.
 pub type ColorCount = Int where it >= 6
 
+// One path has an opening, and the other has the next one clockwise on that tile.
+pub spec fn are_neighbors(wall: Wall, a: Path, b: Path) -> Bool {
+  opaque
+  any opening: Opening {
+    exists(wall.layout, opening) and a.has(wall, opening) and b.has(wall, clockwise(wall, opening))
+  }
+}
+
+spec fn clockwise(wall: Wall, opening: Opening) -> Opening {
+  if not exists(wall.layout, opening) { return opening }
+  is_last = opening.number + 1 == 4 * wall.layout.squares[opening.tile].size
+  Opening { ..opening, number: if is_last { 0 } else { opening.number + 1 } }
+}
+
 // Returns a color below `count` for each path.
 pub fn choose(wall: Wall, paths: [Path], count: ColorCount) -> List<Int> {
+  proved require is_tracing(wall, paths)
+  claim result.size == paths.size and every color in result { 0 <= color < count }
+  claim every a in 0..paths.size {
+    every b in 0..paths.size {
+      if a != b and are_neighbors(wall, paths[a], paths[b]) { result[a] != result[b] }
+    }
+  }
+
   neighbors = find_neighbors(wall, paths)
   var colors = List<Int?>.filled(paths.size, none), painted = List.filled(count, 0)
   for path in reverse peeling_order(paths, neighbors, count) {
-    var free = List.filled_by(count, color => color)
-    for neighbor in neighbors[path] { free.retain(color => colors[neighbor] != color) }
+    invariant colors.size == paths.size
+    invariant every a in 0..paths.size {
+      if colors[a] is some(color) {
+        0 <= color < count and every b in 0..paths.size {
+          if neighbors[a].has(b) { colors[b] != color }
+        }
+      }
+    }
+
+    free = free_colors(neighbors[path], colors, count)
 
     // Taking the color that's been used least spreads the paints evenly over the wall.
     color = free.min_by(color => painted[color]) else panic("the order leaves a color free")
@@ -23,19 +54,39 @@ pub fn choose(wall: Wall, paths: [Path], count: ColorCount) -> List<Int> {
   colors.map(color => color else panic("a planar graph peels away completely"))
 }
 
-fn find_neighbors(wall: Wall, paths: [Path]) -> List<Set<Int>> {
-  var rims = wall.layout.squares.map(square => List.filled(4 * square.size, 0))
-  for index, path in paths {
-    for entry in path.entries {
-      rims[entry.tile][entry.number] = index
-      rims[entry.tile][wall.exit(entry).number] = index
+fn free_colors(neighbors: Set<Int>, colors: [Int?], count: ColorCount) -> List<Int> {
+  claim every color in result {
+    0 <= color < count and every neighbor in 0..colors.size {
+      if neighbors.has(neighbor) { colors[neighbor] != color }
     }
   }
 
+  var free = List.filled_by(count, color => color)
+  for neighbor in neighbors { free.retain(color => colors[neighbor] != color) }
+  free
+}
+
+fn find_neighbors(wall: Wall, paths: [Path]) -> List<Set<Int>> {
+  proved require is_tracing(wall, paths)
+  claim result.size == paths.size and are_mutual(result)
+  claim every a in 0..paths.size {
+    every b in 0..paths.size {
+      if a != b and are_neighbors(wall, paths[a], paths[b]) { result[a].has(b) }
+    }
+  }
+
+  rims = paths_on_rims(wall, paths)
   var neighbors = List.filled(paths.size, Set<Int>())
-  for rim in rims {
+  for tile, rim in rims {
+    invariant neighbors.size == paths.size and are_mutual(neighbors)
+    invariant every done in 0..tile { are_noted(neighbors, rims[done], rims[done].size) }
+
     for number, path in rim {
-      other = rim[(number + 1) % rim.size]
+      invariant neighbors.size == paths.size and are_mutual(neighbors)
+      invariant every done in 0..tile { are_noted(neighbors, rims[done], rims[done].size) }
+      invariant are_noted(neighbors, rim, number)
+
+      other = rim[if number + 1 == rim.size { 0 } else { number + 1 }]
       if other == path { continue }
       _ = neighbors[path].add(other)
       _ = neighbors[other].add(path)
@@ -43,6 +94,66 @@ fn find_neighbors(wall: Wall, paths: [Path]) -> List<Set<Int>> {
   }
 
   neighbors
+}
+
+spec fn are_mutual(neighbors: [Set<Int>]) -> Bool {
+  every a in 0..neighbors.size {
+    every b in 0..neighbors.size {
+      if neighbors[a].has(b) { a != b and neighbors[b].has(a) }
+    }
+  }
+}
+
+// The path at each of a rim's first `count` openings has the next one's as a neighbor.
+spec fn are_noted(neighbors: [Set<Int>], rim: [Int], count: Int) -> Bool {
+  every number in 0..min(count, rim.size) {
+    other = rim[if number + 1 == rim.size { 0 } else { number + 1 }]
+    rim[number] == other or 0 <= rim[number] < neighbors.size and neighbors[rim[number]].has(other)
+  }
+}
+
+// Returns which path is at each opening of each tile.
+fn paths_on_rims(wall: Wall, paths: [Path]) -> List<List<Int>> {
+  proved require is_tracing(wall, paths)
+  claim are_on_rims(wall, result, paths, paths.size)
+
+  prove every opening: Opening { wall.far_end(wall.far_end(opening)) == opening } by {
+    pipes_have_two_ends(wall, opening)
+  }
+
+  var rims = wall.layout.squares.map(square => List.filled(4 * square.size, 0))
+  for index, path in paths {
+    invariant are_on_rims(wall, rims, paths, index)
+
+    for done, entry in path.entries {
+      invariant are_on_rims(wall, rims, paths, index)
+      invariant every opening: Opening {
+        is_done =
+          path.entries[..done].has(opening) or path.entries[..done].has(wall.far_end(opening))
+        if exists(wall.layout, opening) and is_done { rims[opening.tile][opening.number] == index }
+      }
+
+      exit = wall.exit(entry)
+      prove path.has(wall, entry) and path.has(wall, exit)
+      rims[entry.tile][entry.number] = index
+      rims[exit.tile][exit.number] = index
+    }
+  }
+
+  rims
+}
+
+// Each of the first `count` paths is written at all of its openings.
+spec fn are_on_rims(wall: Wall, rims: [List<Int>], paths: [Path], count: Int) -> Bool {
+  rims.size == wall.layout.squares.size
+    and (every tile, rim in rims { rim.size == 4 * wall.layout.squares[tile].size })
+    and every index in 0..min(count, paths.size) {
+      every opening: Opening {
+        if exists(wall.layout, opening) and paths[index].has(wall, opening) {
+          rims[opening.tile][opening.number] == index
+        }
+      }
+    }
 }
 
 // Orders the paths so that each has fewer than `count` neighbors after it. Short ones come as early

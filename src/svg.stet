@@ -1,8 +1,8 @@
 // Writes the picture. Only numbers and this file's own constants go in, so nothing needs escaping.
-import ./coloring { ColorCount }
+import ./coloring { ColorCount, are_neighbors }
 import ./curve { Point }
 import ./layout { Square }
-import ./paths { Path }
+import ./paths { Path, is_tracing }
 import ./pattern { to_units, units_per_cell }
 import ./wall { Wall }
 
@@ -26,6 +26,8 @@ const pixels_per_cell = 24
 
 // Each path is a single element with a single stroke, so it can't change color on the way.
 pub fn render(wall: Wall, paths: [Path], palette: Palette) -> Text {
+  proved require is_tracing(wall, paths)
+
   (width, height) = (wall.layout.width, wall.layout.height)
   (right, bottom) = (width * units_per_cell, height * units_per_cell)
   var svg = """
@@ -35,13 +37,27 @@ pub fn render(wall: Wall, paths: [Path], palette: Palette) -> Text {
 
     """
 
-  colors = coloring.choose(wall, paths, paint_count)
+  paints = choose_paints(wall, paths, palette)
   for index, path in paths {
-    svg.add("<path stroke=\"{palette.paints[colors[index]]}\" d=\"{outline(wall, path)}\"/>\n")
+    svg.add("<path stroke=\"{paints[index]}\" d=\"{outline(wall, path)}\"/>\n")
   }
 
   svg.add("</g>\n</svg>\n")
   svg
+}
+
+fn choose_paints(wall: Wall, paths: [Path], palette: Palette) -> List<Str> {
+  proved require is_tracing(wall, paths)
+
+  // No path has the paint of the wall, or of a path beside it.
+  claim result.size == paths.size and not result.has(palette.background)
+  claim every a in 0..paths.size {
+    every b in 0..paths.size {
+      if a != b and are_neighbors(wall, paths[a], paths[b]) { result[a] != result[b] }
+    }
+  }
+
+  coloring.choose(wall, paths, paint_count).map(color => palette.paints[color])
 }
 
 fn outline(wall: Wall, path: Path) -> Text {
