@@ -2,7 +2,8 @@
 import random
 import ./absorb { Tally }
 import ./change { MinLoop }
-import ./layout { WallSize }
+import ./layout { WallSize, is_largest }
+import ./loops { undersized_count }
 import ./pattern { Catalog }
 import ./sketch { Sketch }
 import ./svg { Palette }
@@ -20,6 +21,31 @@ pub data Design {
 pub data Mural { svg: Text, tiles: Int, paths: Int, undersized: Tally }
 
 pub fn paint(sketch: Sketch, design: Design) -> Mural uses nothing {
+  // The wall that's drawn is of the size that was asked for, and its tiles follow the map.
+  claim before svg.render(drawn, _, _) {
+    drawn.layout.width == design.width and drawn.layout.height == design.height
+  }
+
+  claim before svg.render(drawn, _, _) {
+    every square in drawn.layout.squares {
+      is_largest(
+        square,
+        design.width,
+        design.height,
+        (x, y) => sketch.largest_at(design.width, design.height, x, y),
+      )
+    }
+  }
+
+  // The loops that are said to be left are those of the wall in the picture.
+  claim any svg.render(drawn, _, _) returned picture {
+    picture == result.svg and result.undersized.left == undersized_count(drawn, design.min_loop)
+  }
+
+  // Only `absorb` changes a tile, and it does so for the size of loop that was asked for.
+  claim never uses Wall.replace except [absorb.absorb]
+  claim before absorb.absorb(_, min_loop, _, _) { min_loop == design.min_loop }
+
   (width, height) = (design.width, design.height)
   var catalog = Catalog.new(), rng = random.new(design.seed)
   tiling = layout.divide(width, height, (x, y) => sketch.largest_at(width, height, x, y))
