@@ -27,3 +27,13 @@ test "with a minimum of 0, nothing changes" (sample: Sample) {
   expect absorb(edit wall, 0, edit catalog, edit rng) == Tally { found: 0, left: 0 }
   expect wall.patterns.map(pattern => pattern.wiring) == before
 }
+
+test "each of a path's tiles is tried once, the smallest first" (sample: Sample) {
+  var catalog = Catalog.new(), rng = random.new(sample.seed)
+  wall = sample.wall(edit catalog)
+  for path in paths.trace(wall) {
+    tiles = tiles_to_try(wall, path, edit rng)
+    expect tiles.sorted() == Set.of(path.entries.map(entry => entry.tile)).keys().sorted()
+    expect tiles.map(tile => Int(wall.layout.squares[tile].size)).is_sorted()
+  }
+}

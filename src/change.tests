@@ -1,4 +1,5 @@
 import ./samples { Sample, model_undersized }
+import ./wiring
 
 test "a turn absorbs a ring, but only if it's undersized" {
   var catalog = Catalog.new()
@@ -31,5 +32,33 @@ test "each proposal lowers the whole wall's count by what it says" (sample: Samp
     after = model_undersized(wall, min_loop)
     expect after < count and after == count - change.absorbed
     count = after
+  }
+}
+
+// Tries every turn, and every swap of ends between any two pipes, and counts the whole wall for
+// each.
+fn least_strain_that_helps(wall: Wall, tile: Int, min_loop: Int, edit catalog: Catalog) -> F64? {
+  current = wall.patterns[tile].wiring
+  everywhere = List.filled_by(current.partners.size, number => number)
+  before = model_undersized(wall, min_loop)
+  var changed = copy wall, strains = List<F64>()
+  for pattern in catalog.turns(current) + catalog.rewirings(current, everywhere) {
+    changed.replace(tile, pattern)
+    if model_undersized(changed, min_loop) < before { strains.push(pattern.strain) }
+  }
+
+  strains.min_by(strain => strain)
+}
+
+test "if any change to a tile would help, the gentlest one is proposed" (
+  sample: Sample,
+  min_loop: u8,
+) {
+  var catalog = Catalog.new()
+  wall = sample.wall(edit catalog)
+  for size in wiring.tile_sizes {
+    tile = wall.layout.squares.find_last_where(square => square.size == size) else continue
+    proposed = propose(wall, tile, min_loop, edit catalog)?.pattern.strain
+    expect proposed == least_strain_that_helps(wall, tile, min_loop, edit catalog)
   }
 }

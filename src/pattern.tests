@@ -36,6 +36,13 @@ test "turns leave out those that look the same" {
   expect catalog.turns(corner_fans(4, 2)).is_empty()
 }
 
+test "a lopsided tile can be hung three other ways" {
+  var catalog = Catalog.new()
+  lopsided = catalog.rewirings(corner_fans(8, 4), [2])[0].wiring
+  expect catalog.turns(lopsided).map(it => it.wiring)
+    == [lopsided.turned(8), lopsided.turned(16), lopsided.turned(24)]
+}
+
 test "a rewiring changes the chosen pipe and one other" {
   var catalog = Catalog.new()
   before = corner_fans(8, 4)
