@@ -3,9 +3,8 @@
 part proofs/change
 
 import ./loops {
-  Steps, are_same_outside, avoids, closes, count_through, distance, is_lowest, is_on_walk,
-  is_short_lap, is_undersized, laps_repeat, leads_to, only_loops_through_change, reached,
-  undersized_count, walk_is_kept, walks_add, within_lap,
+  Steps, are_same_outside, avoids, closes, count_through, distance, is_lowest, laps_repeat,
+  leads_to, only_loops_through_change, reached, undersized_count, walk_is_kept, walks_add,
 }
 import ./pattern { Catalog, Pattern, units_per_cell }
 import ./seams { Opening, exists, partner_of, partners_are_mutual }
@@ -25,6 +24,7 @@ data Detour { returns_at: Int, length: Int }
 
 // All that matters about the rest of the wall. It has a detour for each of the tile's openings,
 // or none where the path runs off the wall or is already too long to be an undersized loop.
+// `wall` is only there for the claims, and isn't stored.
 type Surroundings { detours: List<Detour?>, min_loop: MinLoop, tile: Size, wall: ProofOnly<Wall> }
   claim @tile < @wall.layout.squares.size and @detours.size == 4 * @wall.layout.squares[@tile].size
   claim every number, detour in @detours {
@@ -53,9 +53,6 @@ fn detour_from(wall: Wall, exit: Opening, min_loop: MinLoop) -> Detour? {
 
     length += wall.length(entry)
     spec steps = Steps { count: steps.count + 1 }
-    prove reached(wall, first, steps.count) == wall.onward(entry)
-      and distance(wall, first, steps.count) == length
-    prove avoids(wall, exit.tile, first, steps.count)
     if not is_short(length, min_loop) { return none }
     entry = try wall.next(entry)
   }
@@ -76,9 +73,6 @@ fn Surroundings.undersized_loops(self, pattern: Frozen<Pattern>) -> List<List<In
 
   var found = List<List<Int>>()
   for start in 0..@detours.size {
-    invariant found.size
-      == count_through(@wall.with_pattern(@tile, pattern), @min_loop, @tile, start)
-
     if @undersized_loop_from(pattern, start) is some(entries) { found.push(entries) }
   }
 
@@ -92,10 +86,9 @@ fn Surroundings.undersized_loop_from(self, pattern: Frozen<Pattern>, start: Int)
   spec first = Opening { tile: @tile, number: start }
   claim (result is not none) == is_lowest(changed, @min_loop, first)
 
-  proof same_but_for_tile(@wall, @tile, pattern)
-  proof sets_out(changed, first)
   var entries = List<Int>(), entry = start, length = 0
   loop {
+    // A walk along every pipe would be here too, with the same length.
     invariant length >= 0 and is_on_way(changed, first, entry, length)
 
     exit = pattern.wiring.partners[entry]

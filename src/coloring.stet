@@ -2,7 +2,7 @@
 // other on some tile's rim, and neighbors never get the same color.
 import ./paths { Path, is_tracing }
 import ./seams { Opening, exists }
-import ./wall { Wall, pipes_have_two_ends }
+import ./wall { Wall }
 
 // Paths don't cross, so their neighbors form a planar graph, and six colors are always enough.
 pub type ColorCount = Int where it >= 6
@@ -34,7 +34,6 @@ pub fn choose(wall: Wall, paths: [Path], count: ColorCount) -> List<Int> {
   neighbors = find_neighbors(wall, paths)
   var colors = List<Int?>.filled(paths.size, none), painted = List.filled(count, 0)
   for path in reverse peeling_order(paths, neighbors, count) {
-    invariant colors.size == paths.size
     invariant every a in 0..paths.size {
       if colors[a] is some(color) {
         0 <= color < count and every b in 0..paths.size {
@@ -117,14 +116,8 @@ fn paths_on_rims(wall: Wall, paths: [Path]) -> List<List<Int>> {
   proved require is_tracing(wall, paths)
   claim are_on_rims(wall, result, paths, paths.size)
 
-  prove every opening: Opening { wall.far_end(wall.far_end(opening)) == opening } by {
-    pipes_have_two_ends(wall, opening)
-  }
-
   var rims = wall.layout.squares.map(square => List.filled(4 * square.size, 0))
   for index, path in paths {
-    invariant are_on_rims(wall, rims, paths, index)
-
     for done, entry in path.entries {
       invariant are_on_rims(wall, rims, paths, index)
       invariant every opening: Opening {

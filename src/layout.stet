@@ -96,7 +96,6 @@ pub fn divide(width: WallSize, height: WallSize, largest_at: fn(Int, Int) -> Til
     invariant every square in squares { is_largest(square, width, height, largest_at) }
 
     for x in 0..width {
-      invariant owners_match(owners, squares, width, height)
       invariant every square in squares { is_largest(square, width, height, largest_at) }
 
       if owners[y][x] != vacant { continue }

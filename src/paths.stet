@@ -81,10 +81,8 @@ fn trace_more(wall: Wall, is_border_only: Bool, edit paths: List<Path>, edit tra
   }
 
   for tile, square in wall.layout.squares {
-    invariant is_under_way(wall, paths, traced)
-    invariant is_done_before(wall, traced, is_border_only, tile, 0)
-
     for number in 0..4 * square.size {
+      // What's been traced is sound, and none of the openings that were passed has been missed.
       invariant is_under_way(wall, paths, traced)
       invariant is_done_before(wall, traced, is_border_only, tile, number)
 
@@ -95,7 +93,6 @@ fn trace_more(wall: Wall, is_border_only: Bool, edit paths: List<Path>, edit tra
       path = follow(wall, start)
       proof is_new(wall, paths, traced, path.entries)
       proof pipes_have_two_ends(wall, path.entries[path.entries.size - 1])
-      prove is_whole(wall, path)
       spec before = traced
       traced.add_path(wall, path)
       proof one_more(wall, paths, before, path, traced)
@@ -131,10 +128,6 @@ fn Marks.add(edit self, opening: Opening) {
 fn Marks.add_path(edit self, wall: Wall, path: Path) {
   claim every opening: Opening {
     @is_set(opening) == ((old self).is_set(opening) or path.has(wall, opening))
-  }
-
-  prove every opening: Opening { wall.far_end(wall.far_end(opening)) == opening } by {
-    pipes_have_two_ends(wall, opening)
   }
 
   for done, entry in path.entries {

@@ -61,8 +61,6 @@ pub proof fn partners_are_mutual(layout: Layout, opening: Opening) {
       and partner.tile != opening.tile
       and partner_of(layout, partner) == opening
   }
-
-  if partner_of(layout, opening) is some(partner) { only_partners_meet(layout, opening, partner) }
 }
 
 // Returns the opening at the square's cell (x, y) that faces another tile's `side`.

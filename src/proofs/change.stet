@@ -81,13 +81,6 @@ spec fn is_on_way(wall: Wall, start: Opening, number: Size, length: Int) -> Bool
   }
 }
 
-proof fn sets_out(wall: Wall, start: Opening) {
-  require exists(wall.layout, start)
-  claim is_on_way(wall, start, start.number, 0)
-
-  prove is_on_way_after(wall, start, Steps { count: 0 }.count, start, 0)
-}
-
 // A walk that runs off the wall, or goes too far, before it closes isn't on an undersized loop.
 proof fn gives_up(wall: Wall, min_loop: Int, start: Opening, steps: Int) {
   require steps >= 0 and keeps_above(wall, start, steps)
@@ -102,8 +95,6 @@ proof fn gives_up(wall: Wall, min_loop: Int, start: Opening, steps: Int) {
   } by {
     if lap.count >= steps { walks_add(wall, start, steps, lap.count - steps) }
   }
-
-  prove not is_undersized(wall, min_loop, start)
 }
 
 proof fn closes_lowest(wall: Wall, min_loop: Int, start: Opening, lap: Int) {
@@ -111,12 +102,10 @@ proof fn closes_lowest(wall: Wall, min_loop: Int, start: Opening, lap: Int) {
   require distance(wall, start, lap) < min_loop * units_per_cell
   claim is_lowest(wall, min_loop, start)
 
-  is_short_lap(wall, min_loop, start, lap)
   prove every number in 0..start.number {
     not leads_to(wall, start, Opening { ..start, number })
   } by {
     lower = Opening { ..start, number }
-    pipes_have_two_ends(wall, lower)
     prove every steps: Steps {
       if steps.count >= 0 and reached(wall, start, steps.count) is some(entry) {
         entry != lower and entry != wall.far_end(lower)
@@ -168,8 +157,6 @@ proof fn takes_detour(
   claim is_after_pass(wall, min_loop, start, entry, length, detour)
 
   end = Steps { count: steps + 1 + more }
-  prove reached(wall, start, steps + 1) == first
-    and distance(wall, start, steps + 1) == length + wall.span(entry)
   walks_add(wall, start, steps + 1, more)
   prove every step in steps + 1..end.count {
     if reached(wall, start, step) is some(passed) { passed.tile != start.tile }
@@ -183,17 +170,7 @@ proof fn takes_detour(
   }
 
   if detour is some(found) and distance(wall, start, end.count) < min_loop * units_per_cell {
-    if found.returns_at == start.number {
-      closes_lowest(wall, min_loop, start, end.count)
-    } else {
-      prove is_on_way_after(
-        wall,
-        start,
-        end.count,
-        Opening { ..start, number: found.returns_at },
-        length + wall.span(entry) + found.length,
-      )
-    }
+    if found.returns_at == start.number { closes_lowest(wall, min_loop, start, end.count) }
   } else {
     gives_up(wall, min_loop, start, end.count)
   }
@@ -216,15 +193,9 @@ proof fn passes_tile(
   pipes_have_two_ends(wall, entry)
   lower = min(entry.number, wall.far_end(entry).number)
   if lower < start.number {
-    is_on_walk(wall, start, steps, entry)
-    prove leads_to(wall, start, Opening { ..start, number: lower })
+    // The loop, if there is one, is counted from that opening or a lower one.
     prove not is_lowest(wall, min_loop, start)
   } else if wall.onward(entry) is some(first) {
-    prove keeps_above(wall, start, steps + 1)
-    prove any more: Steps {
-      is_detour_of(wall, min_loop, start.tile, first, more.count, detour)
-    }
-
     prove every more: Steps {
       if is_detour_of(wall, min_loop, start.tile, first, more.count, detour) {
         is_after_pass(wall, min_loop, start, entry, length, detour)
@@ -233,7 +204,6 @@ proof fn passes_tile(
       takes_detour(wall, min_loop, start, steps, entry, length, first, more.count, detour)
     }
   } else {
-    prove detour is none
     gives_up(wall, min_loop, start, steps + 1)
   }
 }

@@ -27,8 +27,6 @@ proof fn walks_back(wall: Wall, start: Opening, steps: Int, end: Opening) {
     walks_back(wall, start, steps - 1, before)
     pipes_have_two_ends(wall, end)
     partners_are_mutual(wall.layout, wall.far_end(before))
-    prove reached(wall, wall.far_end(end), 1) == wall.far_end(before)
-    prove distance(wall, wall.far_end(end), 1) == wall.span(end)
     walks_add(wall, wall.far_end(end), 1, steps - 1)
   }
 }
@@ -55,20 +53,6 @@ pub proof fn laps_repeat(wall: Wall, start: Opening, lap: Int, steps: Int) {
 pub proof fn is_on_walk(wall: Wall, start: Opening, steps: Int, entry: Opening) {
   require steps >= 0 and reached(wall, start, steps) == entry
   claim leads_to(wall, start, entry) and leads_to(wall, start, wall.far_end(entry))
-
-  pipes_have_two_ends(wall, entry)
-  prove reached(wall, start, Steps { count: steps }.count) == entry
-}
-
-pub proof fn is_short_lap(wall: Wall, min_loop: Int, start: Opening, lap: Int) {
-  require closes(wall, start, lap) and distance(wall, start, lap) < min_loop * units_per_cell
-  claim is_undersized(wall, min_loop, start) and exists(wall.layout, start)
-
-  prove closes(wall, start, Steps { count: lap }.count)
-
-  if reached(wall, start, lap - 1) is some(last) {
-    partners_are_mutual(wall.layout, wall.far_end(last))
-  }
 }
 
 // A walk leads to all that a later part of it leads to.
@@ -84,13 +68,6 @@ proof fn leads_on(wall: Wall, start: Opening, steps: Int, middle: Opening) {
     }
   } by {
     walks_add(wall, start, steps, more.count)
-    if reached(wall, middle, more.count) is some(entry) {
-      is_on_walk(wall, start, steps + more.count, entry)
-    }
-  }
-
-  prove every opening: Opening { wall.far_end(wall.far_end(opening)) == opening } by {
-    pipes_have_two_ends(wall, opening)
   }
 }
 
@@ -113,10 +90,6 @@ proof fn leads_back(wall: Wall, start: Opening, lap: Int) {
     if leads_to(wall, start, opening) { leads_to(wall, wall.far_end(start), opening) }
   }
 
-  prove every opening: Opening { wall.far_end(wall.far_end(opening)) == opening } by {
-    pipes_have_two_ends(wall, opening)
-  }
-
   prove every steps: Steps {
     if steps.count >= 0 and reached(wall, start, steps.count) is some(entry) {
       leads_to(wall, wall.far_end(start), entry)
@@ -127,7 +100,6 @@ proof fn leads_back(wall: Wall, start: Opening, lap: Int) {
       rest = lap - within_lap(steps.count, lap)
       comes_back(wall, start, lap, steps.count, entry)
       walks_back(wall, entry, rest, start)
-      is_on_walk(wall, wall.far_end(start), rest, wall.far_end(entry))
     }
   }
 }
@@ -154,14 +126,9 @@ proof fn lap_is_alike(
   leads_on(wall, start, steps, entry)
   leads_on(wall, entry, lap - within_lap(steps, lap), start)
 
-  pipes_have_two_ends(wall, entry)
   walks_back(wall, entry, lap, entry)
   leads_back(wall, entry, lap)
   leads_back(wall, wall.far_end(entry), lap)
-
-  is_short_lap(wall, min_loop, start, lap)
-  is_short_lap(wall, min_loop, entry, lap)
-  is_short_lap(wall, min_loop, wall.far_end(entry), lap)
 }
 
 // Any opening on an undersized loop can stand for it.
@@ -172,8 +139,6 @@ pub proof fn same_loop(wall: Wall, min_loop: Int, start: Opening, other: Opening
     leads_to(wall, start, opening) == leads_to(wall, other, opening)
   }
 
-  is_on_walk(wall, start, 0, start)
-  pipes_have_two_ends(wall, other)
   prove every lap: Steps {
     if closes(wall, start, lap.count)
         and distance(wall, start, lap.count) < min_loop * units_per_cell {
@@ -222,7 +187,6 @@ pub proof fn keeps_one_per_loop(wall: Wall, min_loop: Int, openings: [Opening]) 
 
   if openings.last() is some(last) {
     keeps_one_per_loop(wall, min_loop, openings[..openings.size - 1])
-    is_on_walk(wall, last, 0, last)
   }
 }
 
@@ -240,15 +204,6 @@ proof fn lists_every_opening(wall: Wall, tiles: Size, opening: Opening) {
 pub proof fn loops_are_on_wall(wall: Wall, min_loop: Int, start: Opening) {
   require is_undersized(wall, min_loop, start)
   claim exists(wall.layout, start)
-
-  prove every lap: Steps {
-    if closes(wall, start, lap.count)
-        and distance(wall, start, lap.count) < min_loop * units_per_cell {
-      exists(wall.layout, start)
-    }
-  } by {
-    is_short_lap(wall, min_loop, start, lap.count)
-  }
 }
 
 spec fn census_of(wall: Wall, min_loop: Int) -> [Opening] {
@@ -264,7 +219,6 @@ proof fn has_census(wall: Wall, min_loop: Int) {
       is_listed(wall, census_of(wall, min_loop), opening)
     }
   } by {
-    loops_are_on_wall(wall, min_loop, opening)
     lists_every_opening(wall, wall.layout.squares.size, opening)
   }
 }
@@ -276,11 +230,6 @@ spec fn place_in(wall: Wall, listed: [Opening], opening: Opening) -> Int {
 proof fn fits_in_census(wall: Wall, min_loop: Int, openings: [Opening], census: [Opening]) {
   require are_separate(wall, min_loop, openings) and is_census(wall, min_loop, census)
   claim openings.size <= census.size
-
-  prove every opening in openings {
-    0 <= place_in(wall, census, opening) < census.size
-      and leads_to(wall, census[place_in(wall, census, opening)], opening)
-  }
 
   prove every j in 0..openings.size {
     every i in 0..j {

@@ -49,8 +49,6 @@ proof fn loop_is_kept(a: Wall, b: Wall, min_loop: Int, tile: Int, start: Opening
   }
 
   prove every opening: Opening { leads_to(a, start, opening) == leads_to(b, start, opening) } by {
-    pipes_have_two_ends(a, opening)
-    pipes_have_two_ends(b, opening)
     prove every steps: Steps {
       if steps.count >= 0 and reached(a, start, steps.count) is some(entry) { entry.tile != tile }
     } by {
@@ -65,7 +63,6 @@ proof fn stays_away(wall: Wall, tile: Int, start: Opening, steps: Int) {
 
   if reached(wall, start, steps) is some(entry) and entry.tile == tile {
     is_on_walk(wall, start, steps, entry)
-    prove leads_to(wall, start, Opening { tile, number: entry.number })
   }
 }
 
@@ -99,12 +96,9 @@ proof fn lowest_are_kept(wall: Wall, min_loop: Int, tile: Size, count: Size) {
     kept = one_per_loop(wall, min_loop, lower)
     lowest_are_kept(wall, min_loop, tile, count - 1)
     keeps_one_per_loop(wall, min_loop, lower)
-    prove openings_of(tile, count)[..count - 1] == lower
     if is_undersized(wall, min_loop, last) {
       if kept.find_where(first => leads_to(wall, first, last)) is some(i) {
         same_loop(wall, min_loop, kept[i], last)
-        prove lower.has(kept[i])
-        prove not is_lowest(wall, min_loop, last)
       } else {
         prove every number in 0..count - 1 {
           not leads_to(wall, last, Opening { tile, number })
@@ -113,8 +107,6 @@ proof fn lowest_are_kept(wall: Wall, min_loop: Int, tile: Size, count: Size) {
             listed_by_any(wall, min_loop, kept, last, lower[number])
           }
         }
-
-        prove is_lowest(wall, min_loop, last)
       }
     }
   }
@@ -145,7 +137,6 @@ proof fn finds_elsewhere(wall: Wall, min_loop: Int, tile: Int) {
 
   away =
     openings_before(wall, wall.layout.squares.size).filter(start => not touches(wall, tile, start))
-  prove elsewhere(wall, min_loop, tile) == one_per_loop(wall, min_loop, away)
   keeps_one_per_loop(wall, min_loop, away)
   prove every opening: Opening {
     if is_undersized(wall, min_loop, opening) and not touches(wall, tile, opening) {
@@ -186,8 +177,6 @@ proof fn count_splits(wall: Wall, min_loop: Int, tile: Size, listed: [Opening]) 
   here = one_per_loop(wall, min_loop, openings_of(tile, count))
   keeps_one_per_loop(wall, min_loop, openings_of(tile, count))
   lowest_are_kept(wall, min_loop, tile, count)
-  prove every start in here { start == Opening { tile, number: start.number } }
-  prove are_separate(wall, min_loop, listed + here)
   prove every opening: Opening {
     if is_undersized(wall, min_loop, opening) and touches(wall, tile, opening) {
       is_listed(wall, here, opening)
@@ -198,13 +187,6 @@ proof fn count_splits(wall: Wall, min_loop: Int, tile: Size, listed: [Opening]) 
     } by {
       listed_by_any(wall, min_loop, here, opening, Opening { tile, number })
       loops_are_on_wall(wall, min_loop, Opening { tile, number })
-      prove openings_of(tile, count)[number] == Opening { tile, number }
-    }
-  }
-
-  prove every opening: Opening {
-    if is_listed(wall, listed, opening) or is_listed(wall, here, opening) {
-      is_listed(wall, listed + here, opening)
     }
   }
 
@@ -220,6 +202,8 @@ pub proof fn only_loops_through_change(a: Wall, b: Wall, min_loop: Int, tile: Si
 
   finds_elsewhere(a, min_loop, tile)
   elsewhere_is_kept(a, b, min_loop, tile, elsewhere(a, min_loop, tile))
+
+  // Each wall has the loops through its own tile, and the same ones elsewhere.
   count_splits(a, min_loop, tile, elsewhere(a, min_loop, tile))
   count_splits(b, min_loop, tile, elsewhere(a, min_loop, tile))
 }

@@ -45,14 +45,9 @@ proof fn goes_on(wall: Wall, entries: [Opening], next: Opening) {
   last = entries[entries.size - 1]
   pipes_have_two_ends(wall, last)
   partners_are_mutual(wall.layout, wall.far_end(last))
-  prove every i in 0..entries.size { entries[i] != next and wall.far_end(entries[i]) != next } by {
-    if i > 0 {
-      pipes_have_two_ends(wall, entries[i - 1])
-      partners_are_mutual(wall.layout, wall.far_end(entries[i - 1]))
-    }
 
-    if i + 1 < entries.size { prove wall.onward(entries[i]) == entries[i + 1] }
-  }
+  // Every earlier opening but the first already has its partner across the seam.
+  prove every i in 0..entries.size { entries[i] != next and wall.far_end(entries[i]) != next }
 }
 
 // A whole path has both ends of each of its pipes, and both sides of each of its seams.
@@ -63,7 +58,6 @@ pub proof fn has_what_it_meets(wall: Wall, path: Path, opening: Opening) {
 
   size = path.entries.size
   pipes_have_two_ends(wall, opening)
-  pipes_have_two_ends(wall, wall.far_end(opening))
   if path.entries.find(opening) is some(i) {
     before = path.entries[if i > 0 { i - 1 } else { size - 1 }]
     pipes_have_two_ends(wall, before)
@@ -81,7 +75,6 @@ proof fn stays_off(wall: Wall, path: Path, entries: [Opening], i: Int) {
 
   if i > 0 and path.has(wall, entries[i]) {
     stays_off(wall, path, entries, i - 1)
-    pipes_have_two_ends(wall, entries[i - 1])
     partners_are_mutual(wall.layout, wall.far_end(entries[i - 1]))
     has_what_it_meets(wall, path, entries[i])
   }
@@ -120,6 +113,4 @@ proof fn one_more(wall: Wall, paths: [Path], before: Marks, path: Path, after: M
   prove every opening: Opening { not (before.is_set(opening) and path.has(wall, opening)) } by {
     pipes_have_two_ends(wall, opening)
   }
-
-  prove are_apart(wall, paths + [path])
 }

@@ -23,7 +23,6 @@ proof fn stays_on_path(wall: Wall, path: Path, steps: Int) {
 
   if steps > 0 and reached(wall, path.entries[0], steps - 1) is some(before) {
     stays_on_path(wall, path, steps - 1)
-    has_what_it_meets(wall, path, before)
     has_what_it_meets(wall, path, wall.far_end(before))
   }
 }
@@ -52,17 +51,12 @@ proof fn starts_undersized(wall: Wall, min_loop: Int, path: Path) {
   (start, size) = (path.entries[0], path.entries.size)
   walks_path(wall, path, size)
   prove distance(wall, start, size) == path.length
-  if is_short_loop(path, min_loop) { is_short_lap(wall, min_loop, start, size) }
   prove every lap: Steps {
     if closes(wall, start, lap.count) {
       path.is_loop and path.length <= distance(wall, start, lap.count)
     }
   } by {
-    if lap.count < size {
-      walks_path(wall, path, lap.count)
-    } else {
-      walks_add(wall, start, size, lap.count - size)
-    }
+    if lap.count < size { walks_path(wall, path, lap.count) }
   }
 }
 
@@ -73,18 +67,13 @@ proof fn is_that_loop(wall: Wall, min_loop: Int, path: Path, opening: Opening) {
     and is_undersized(wall, min_loop, opening)
   claim is_short_loop(path, min_loop) and leads_to(wall, path.entries[0], opening)
 
-  pipes_have_two_ends(wall, opening)
-  pipes_have_two_ends(wall, path.entries[0])
   starts_undersized(wall, min_loop, path)
   if path.entries.find_where(entry => entry == opening or entry == wall.far_end(opening))
       is some(i) {
     back = wall.far_end(path.entries[i])
     walks_path(wall, path, i)
-    is_on_walk(wall, path.entries[0], i, path.entries[i])
     walks_back(wall, path.entries[0], i, path.entries[i])
-    is_on_walk(wall, opening, 0, opening)
     same_loop(wall, min_loop, opening, back)
-    is_on_walk(wall, back, i, wall.far_end(path.entries[0]))
     same_loop(wall, min_loop, back, path.entries[0])
   }
 }
@@ -117,7 +106,6 @@ proof fn lists_short_loops(wall: Wall, min_loop: Int, paths: [Path], count: Int)
   if count > 0 {
     last = paths[count - 1]
     lists_short_loops(wall, min_loop, paths, count - 1)
-    prove paths[..count][..count - 1] == paths[..count - 1]
     starts_undersized(wall, min_loop, last)
     prove last.has(wall, last.entries[0])
     prove every i in 0..count - 1 { not leads_to(wall, paths[i].entries[0], last.entries[0]) } by {
@@ -136,12 +124,9 @@ pub proof fn tracing_counts(wall: Wall, min_loop: Int, paths: [Path]) {
 
   starts = short_starts(paths, min_loop)
   lists_short_loops(wall, min_loop, paths, paths.size)
-  prove paths[..paths.size] == paths
-  prove every path in paths { path.length >= 0 } by { starts_undersized(wall, min_loop, path) }
   prove every opening: Opening {
     if is_undersized(wall, min_loop, opening) { is_listed(wall, starts, opening) }
   } by {
-    loops_are_on_wall(wall, min_loop, opening)
     if paths.find_where(path => path.has(wall, opening)) is some(i) {
       is_that_loop(wall, min_loop, paths[i], opening)
     }
