@@ -30,17 +30,29 @@ A wall of a million cells takes about 2 seconds and up to 350 MB. A huge `--min-
 
 ## What's proved, and what isn't
 
+The proofs are about the wall as the program holds it: tiles, openings, pipes, paths and paints. They cover every run that finishes, and stop short of the curves' shapes and the SVG's text. The numbers are those of the rules in NOTES.md.
+
 **Proved**
-- Every cell of the wall is under exactly one tile, and no tile sticks out.
-- Every opening inside the wall is in the same place as exactly one other, on another tile, and that's the one that is found across the seam. An opening on the border has none. That the picture draws each opening in that place is only tested.
-- Each tile joins all of its openings in pairs, and no two pairs interleave around its rim, which would force a crossing. For a rewiring, that's because it's checked on every call.
-- A change is only chosen if fewer undersized loops are counted through that tile with it than without. The counting is only tested.
+- (1) The wall that's drawn is of the size you asked for. Every cell is under exactly one tile, and no tile sticks out.
+- (2) Every opening inside the wall is in the same place as exactly one other, on another tile, and that's the one that is found across the seam. An opening on the border has none.
+- (2) Every path goes on through each seam that it comes to, until it closes or has both ends on the border. Every pipe is on exactly one path, once.
+- (3) Each tile joins all of its openings in pairs, and no two pairs interleave around its rim, which would force a crossing. For a rewiring, that's because it's checked on every call.
+- (4) Each path is given one paint, which isn't the wall's color or the paint of a neighboring path. Writing that paint on that path is only tested.
+- (5) A tile is only changed if that leaves fewer undersized loops on the whole wall, and the counts of those found and left are right. src/loops.stet defines the count by walking along the pipes, apart from the code that counts. It takes each pipe's length as given, and measuring that is only tested.
+- (6) No tile is larger than any of its cells allows, and no larger tile that fits and sits at a multiple of its size could take its place. Working out from the map what a cell allows is only tested.
+- (7) The compiler checks that making the picture reads no clock, file or outside randomness.
 
 **Checked on every run**
-- A tile's curves are measured before they're used, and refused if two of its pipes would touch. They also have to be for a tile of that size.
-- After each round of changes, the whole wall's undersized loops are counted again, and the program stops if the count didn't fall by what the changes promised.
+- (3) A tile's curves are measured before they're used, and refused if two of its pipes would touch. It's proved that no pair of pipes skips that, but the measuring is only tested.
+- A pattern has to be for a tile of that size, and no pipe's length may be negative.
+- (4) The program stops if a path is left without a free color. Paths that don't cross always leave one, but that isn't proved.
+- (5) After each round of changes, the whole wall's undersized loops are counted again, and the program stops if the count didn't fall by what the changes promised.
 
 **Only tested**
-- The drawn pipes never touch, within a tile or across a seam, and each path is one stroke of one color that closes or ends at the border. The tests read the SVG back and measure it.
-- Following the paths and counting the loops agree with a slow model, after each single change.
-- Neighboring paths differ in color, tile sizes follow the map, and a seed repeats its picture.
+- (2, 3) The picture draws each opening in its place, its pipes never touch, and each path is one stroke that closes or ends at the border. The tests read the SVG back and measure it. They also try every curve that a tile can have, to see that it stays in its tile.
+- (4, 5, 6) In the finished picture, neighboring strokes differ in color, the tiles are where the map asks for them, and the undersized loops are as many as were counted.
+- (5) If a turn or a rewiring of a tile would help, one is found, and it's the gentlest. Code that never changed a tile would pass the proofs.
+- (6) The map is read, stretched and blended as exact arithmetic says.
+- (7) Each option reaches the picture, and a seed repeats it.
+
+The claims are beside the code, and their longer proofs are in src/proofs/. `stet prove --list-claims` lists them.
