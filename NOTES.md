@@ -24,4 +24,4 @@ The brief leaves these open. Each has the answer that the program gives today.
 - A map's blank lines, trailing spaces and byte-order mark are ignored.
 - A loop's smallest tiles are tried first. Of a tile's changes that would help, the one with the gentlest bends is taken.
 - A side of the wall is at most 1,000,000 cells, which keeps the SVG's coordinates within 32 bits. Only memory limits its area.
-- `--out` is refused if it names the map. A saved picture is replaced whole or not at all.
+- `--out` is refused if it's the map's file, even if that's redirected to standard input. A saved picture is replaced whole or not at all.

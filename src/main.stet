@@ -30,9 +30,13 @@ fn read_sketch(map: cli.FileOrDash?) -> Sketch {
 }
 
 fn would_overwrite_map(options: Options) -> Bool {
-  map = options.map?.path() else return false
+  map = options.map else return false
   out = options.out else return false
-  io.is_same_file(map, out.path())
+  if map.path() is some(path) { return io.is_same_file(path, out.path()) }
+
+  // A terminal can be both read and written, so only a file that's redirected to the input counts.
+  input = io.stat("/dev/stdin") else return false
+  input.kind == :file and io.is_same_file("/dev/stdin", out.path())
 }
 
 fn summary(mural: Mural) -> Text {
