@@ -22,6 +22,11 @@ test "a rough map is stretched and blended" {
   expect first_row("5", 3) == [2, 2, 2]
 }
 
+test "a blend that's exactly halfway goes the same way on both sides of the wall" {
+  // The fourth cell from either end is at 2.5.
+  expect first_row(".##.", 18) == [8, 8, 8, 4, 2, 1, 1, 1, 1, 1, 1, 1, 1, 2, 4, 8, 8, 8]
+}
+
 test "rows are blended as columns are" {
   sketch = parse(".\n#")
   expect List.filled_by(10, y => Int(sketch.largest_at(1, 10, 0, y)))
