@@ -40,9 +40,8 @@ fn model_share(cell: Int, cells: Int, mark: Int, marks: Int) -> Int {
   max(2 * cells - (middle - (2 * mark + 1) * cells).abs(), 0)
 }
 
-// Weighs every mark in whole numbers, and looks the level up in README.md's table. A blend that's
-// exactly halfway between two levels may go either way, so there are two answers.
-fn Sketch.model_sizes(self, width: Int, height: Int, x: Int, y: Int) -> [Int; 2] {
+// Weighs every mark in whole numbers, and looks the level up in README.md's table.
+fn Sketch.model_size(self, width: Int, height: Int, x: Int, y: Int) -> Int {
   var total = 0
   for row, levels in @rows {
     for column, level in levels {
@@ -53,10 +52,14 @@ fn Sketch.model_sizes(self, width: Int, height: Int, x: Int, y: Int) -> [Int; 2]
 
   whole = 4 * width * height
   sizes = [8, 8, 8, 4, 4, 2, 2, 1, 1, 1]
-  [sizes[(total + whole / 2 - 1) / whole], sizes[(total + whole / 2) / whole]]
+  sizes[(total + whole / 2) / whole]
 }
 
 type Marks = Int where 1 <= it <= 6
+
+fn random_sketch(columns: Marks, rows: Marks, edit rng: random.Rng) -> Sketch {
+  Sketch { rows: List.filled_by(rows, _ => List.filled_by(columns, _ => Level(rng.below(10)))) }
+}
 
 test "a cell's tile is that of an exact blend, whether the map is finer than the wall or rougher" (
   columns: Marks,
@@ -64,15 +67,27 @@ test "a cell's tile is that of an exact blend, whether the map is finer than the
   seed: u16,
 ) {
   var rng = random.new(seed)
-  sketch = Sketch {
-    rows: List.filled_by(rows, _ => List.filled_by(columns, _ => Level(rng.below(10)))),
-  }
-
+  sketch = random_sketch(columns, rows, edit rng)
   for width in [1, 3, 16, 1_000_000] {
     for height in [1, 4, 13, 1_000_000] {
       for _ in 0..20 {
         (x, y) = (rng.below(width), rng.below(height))
-        expect sketch.model_sizes(width, height, x, y).has(sketch.largest_at(width, height, x, y))
+        expect sketch.largest_at(width, height, x, y) == sketch.model_size(width, height, x, y)
+      }
+    }
+  }
+}
+
+test "turning the map around turns what it asks for" (columns: Marks, rows: Marks, seed: u16) {
+  var rng = random.new(seed)
+  sketch = random_sketch(columns, rows, edit rng)
+  turned = Sketch { rows: sketch.rows.reversed().map(row => row.reversed()) }
+  for width in 1..=24 {
+    for height in [1, 3, 10] {
+      for cell in 0..width * height {
+        (x, y) = (cell % width, cell / width)
+        expect sketch.largest_at(width, height, x, y)
+          == turned.largest_at(width, height, width - 1 - x, height - 1 - y)
       }
     }
   }
