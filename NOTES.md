@@ -20,7 +20,7 @@ The brief leaves these open. Each has the answer that the program gives today.
 ## Other rules
 - Two paths are neighbors if they use openings that are next to each other on a tile's rim. Paths that only face each other across a large tile's middle may share a color.
 - A tile sits at a multiple of its own size, and is no larger than its busiest cell allows.
-- A cell's level is a blend of the four marks nearest its middle. So a map that's finer than the wall can lose a lone mark. The blend is rounded to the nearest level, and one that's exactly halfway may go either way.
+- A cell's level is a blend of the four marks nearest its middle. So a map that's finer than the wall can lose a lone mark. The blend is rounded to the nearest level, and one that's exactly halfway goes to the busier.
 - A map's blank lines, trailing spaces and byte-order mark are ignored.
 - A loop's smallest tiles are tried first. Of a tile's changes that would help, the one with the gentlest bends is taken.
 - A side of the wall is at most 1,000,000 cells, which keeps the SVG's coordinates within 32 bits. Only memory limits its area.

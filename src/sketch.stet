@@ -67,18 +67,21 @@ pub fn Sketch.largest_at(self, width: WallSize, height: WallSize, x: Int, y: Int
 
   (left, right, across) = marks_around(x, width, @rows[0].size)
   (above, below, down) = marks_around(y, height, @rows.size)
-  upper = blend(F64(@rows[above][left]), F64(@rows[above][right]), across)
-  lower = blend(F64(@rows[below][left]), F64(@rows[below][right]), across)
-  level = blend(upper, lower, down).round().to_int(0, 9) else panic("a blend of levels is a level")
-  largest_tile(level)
+  upper = blend(@rows[above][left], @rows[above][right], across, width)
+  lower = blend(@rows[below][left], @rows[below][right], across, width)
+  whole = 4 * width * height
+  largest_tile(Level((blend(upper, lower, down, height) + whole / 2) / whole))
 }
 
 // Returns the marks on either side of a cell's middle, and how far it is from the first to the
-// second. Beyond the middle of the outermost mark, there's only that one.
-fn marks_around(cell: Int, cells: WallSize, marks: Int) -> (Int, Int, F64) {
-  place = ((F64(cell) + 0.5) * F64(marks) / F64(cells) - 0.5).clamp(0.0, F64(marks - 1))
-  before = place.floor().to_int() else panic("a place on the map is finite")
-  (before, min(before + 1, marks - 1), place - F64(before))
+// second, out of `2 * cells`. Beyond the middle of the outermost mark, there's only that one.
+fn marks_around(cell: Int, cells: WallSize, marks: Int) -> (Int, Int, Int) {
+  place = ((2 * cell + 1) * marks - cells).clamp(0, (marks - 1) * 2 * cells)
+  before = place / (2 * cells)
+  (before, min(before + 1, marks - 1), place % (2 * cells))
 }
 
-fn blend(from: F64, to: F64, share: F64) -> F64 { from + (to - from) * share }
+// Returns the blend times `2 * cells`, so that it's a whole number.
+fn blend(from: Int, to: Int, share: Int, cells: WallSize) -> Int {
+  from * (2 * cells - share) + to * share
+}
