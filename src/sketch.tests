@@ -27,6 +27,11 @@ test "a blend that's exactly halfway goes the same way on both sides of the wall
   expect first_row(".##.", 18) == [8, 8, 8, 4, 2, 1, 1, 1, 1, 1, 1, 1, 1, 2, 4, 8, 8, 8]
 }
 
+test "a map that's finer than the wall is read between the cells' middles too" {
+  expect first_row("####..########..####", 2) == [1, 1]
+  expect first_row("....##........##....", 2) == [8, 8]
+}
+
 test "rows are blended as columns are" {
   sketch = parse(".\n#")
   expect List.filled_by(10, y => Int(sketch.largest_at(1, 10, 0, y)))
