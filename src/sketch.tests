@@ -38,9 +38,16 @@ test "rows are blended as columns are" {
     == [8, 8, 8, 8, 4, 2, 1, 1, 1, 1]
 }
 
-// A mark's share of a cell, out of `2 * cells`. It falls evenly with the distance between their
-// middles, and is nothing at the next mark.
+// A mark's share of a cell, out of `2 * max(cells, marks)`.
 fn model_share(cell: Int, cells: Int, mark: Int, marks: Int) -> Int {
+  // On a fine map, it's how many of the cell's equal slices have their middles under the mark.
+  if marks > cells {
+    slices = List.filled_by(2 * marks, slice => 2 * marks * cell + slice)
+    return slices.count(slice => slice / (2 * cells) == mark)
+  }
+
+  // On a rough one, it falls evenly with the distance between their middles, and is nothing at the
+  // next mark.
   middle = ((2 * cell + 1) * marks).clamp(cells, (2 * marks - 1) * cells)
   max(2 * cells - (middle - (2 * mark + 1) * cells).abs(), 0)
 }
@@ -55,12 +62,12 @@ fn Sketch.model_size(self, width: Int, height: Int, x: Int, y: Int) -> Int {
     }
   }
 
-  whole = 4 * width * height
+  whole = 4 * max(width, @rows[0].size) * max(height, @rows.size)
   sizes = [8, 8, 8, 4, 4, 2, 2, 1, 1, 1]
   sizes[(total + whole / 2) / whole]
 }
 
-type Marks = Int where 1 <= it <= 6
+type Marks = Int where 1 <= it <= 10
 
 fn random_sketch(columns: Marks, rows: Marks, edit rng: random.Rng) -> Sketch {
   Sketch { rows: List.filled_by(rows, _ => List.filled_by(columns, _ => Level(rng.below(10)))) }
