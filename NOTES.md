@@ -7,6 +7,7 @@ The brief leaves these open. Each has the answer that the program gives today.
 - **What happens at the wall's border?** Pipes run off it. Such a path isn't a loop, so it's left alone however short it is.
 - **Must every undersized loop go?** No. One stays if no turn or rewiring of a single tile lowers the count, and the command says how many stayed.
 - **Does "separately colored" mean that no color is used twice?** No. A muralist mixes a few paints, so colors repeat, but never on neighboring paths.
+- **What does a cell ask for if the map is finer than the wall?** The mean of the marks that it covers, so a busy line that's much thinner than a cell fades out. The alternative is its busiest mark, which keeps every line, and makes every speck busy too.
 
 ## Rules that must always hold
 1. The tiles cover my whole wall, with no gap and no overlap.
@@ -20,7 +21,7 @@ The brief leaves these open. Each has the answer that the program gives today.
 ## Other rules
 - Two paths are neighbors if they use openings that are next to each other on a tile's rim. Paths that only face each other across a large tile's middle may share a color.
 - A tile sits at a multiple of its own size, and is no larger than its busiest cell allows.
-- A cell's level is a blend of the four marks nearest its middle. So a map that's finer than the wall can lose a lone mark. The blend is rounded to the nearest level, and one that's exactly halfway goes to the busier.
+- A cell's level is a blend of the marks nearest its middle, or where the map is finer than the wall, the mean of all those that it covers. The blend is rounded to the nearest level, and one that's exactly halfway goes to the busier.
 - A map's blank lines, trailing spaces and byte-order mark are ignored.
 - A loop's smallest tiles are tried first. Of a tile's changes that would help, the one with the gentlest bends is taken.
 - A side of the wall is at most 1,000,000 cells, which keeps the SVG's coordinates within 32 bits. Only memory limits its area.

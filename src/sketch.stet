@@ -60,28 +60,40 @@ table largest_tile(level: Level) -> TileSize {
   else  => 1
 }
 
-// Returns the largest tile that may cover a cell. The four nearest marks are blended, so that
-// middling tiles come between the calm and the busy parts of even a very rough map.
+// Returns the largest tile that may cover a cell, by the mean of the marks in a window on it.
 pub fn Sketch.largest_at(self, width: WallSize, height: WallSize, x: Int, y: Int) -> TileSize {
   require 0 <= x < width and 0 <= y < height
 
-  (left, right, across) = marks_around(x, width, @rows[0].size)
-  (above, below, down) = marks_around(y, height, @rows.size)
-  upper = blend(@rows[above][left], @rows[above][right], across, width)
-  lower = blend(@rows[below][left], @rows[below][right], across, width)
-  whole = 4 * width * height
-  largest_tile(Level((blend(upper, lower, down, height) + whole / 2) / whole))
+  across = window_on(x, width, @rows[0].size)
+  down = window_on(y, height, @rows.size)
+  var total = 0
+  for row in down.first_mark()..=down.last_mark() {
+    for column in across.first_mark()..=across.last_mark() {
+      total += @rows[row][column] * across.overlap(column) * down.overlap(row)
+    }
+  }
+
+  area = (across.end - across.start) * (down.end - down.start)
+  largest_tile(Level((total + area / 2) / area))
 }
 
-// Returns the marks on either side of a cell's middle, and how far it is from the first to the
-// second, out of `2 * cells`. Beyond the middle of the outermost mark, there's only that one.
-fn marks_around(cell: Int, cells: WallSize, marks: Int) -> (Int, Int, Int) {
-  place = ((2 * cell + 1) * marks - cells).clamp(0, (marks - 1) * 2 * cells)
-  before = place / (2 * cells)
-  (before, min(before + 1, marks - 1), place % (2 * cells))
+// A stretch of one side of the map. Its unit makes half a mark and half a cell whole numbers.
+data Window { start: Int, end: Int, mark_width: Int }
+
+// The window is as wide as the cell, so that no mark of a fine map is skipped. It's also at least
+// as wide as a mark, so that middling tiles come between the calm and the busy parts of a rough
+// one.
+fn window_on(cell: Int, cells: WallSize, marks: Int) -> Window {
+  (mark_width, cell_width) = (2 * cells, 2 * marks)
+  middle = cell * cell_width + cell_width / 2
+  reach = max(mark_width, cell_width) / 2
+  Window { start: max(middle - reach, 0), end: min(middle + reach, marks * mark_width), mark_width }
 }
 
-// Returns the blend times `2 * cells`, so that it's a whole number.
-fn blend(from: Int, to: Int, share: Int, cells: WallSize) -> Int {
-  from * (2 * cells - share) + to * share
+fn Window.first_mark(self) -> Int { @start / @mark_width }
+
+fn Window.last_mark(self) -> Int { (@end - 1) / @mark_width }
+
+fn Window.overlap(self, mark: Int) -> Int {
+  min(@end, (mark + 1) * @mark_width) - max(@start, mark * @mark_width)
 }
