@@ -1,4 +1,5 @@
 // These tests go from a map to the finished picture, and look for the rules in what's written.
+import vectors { vec2 }
 import ./layout { Square }
 import ./samples { Side }
 import ./strokes { Stroke, read_strokes }
@@ -103,6 +104,20 @@ test "that holds with one busy corner, and however many loops are absorbed" {
   map = sketch.parse(each("#..\n...", "..#\n...", "...\n#..", "...\n..#"))
   min_loop = each(0, 16, Int.max_value())
   expect_tiles_and_colors(map, Design { width: 35, height: 17, min_loop, seed: 1, palette: :night })
+}
+
+const river: Str = embed "../maps/river.txt"
+
+test "two paths that brush past each other in the middle of a tile differ in color" {
+  design = Design { width: 80, height: 48, min_loop: 16, seed: 1, palette: :night }
+  strokes = read_strokes(paint(sketch.parse(river), design).svg)
+
+  // They're two thirds of a cell apart here.
+  passing = strokes.filter(
+    stroke => stroke.points.any(point => (point - vec2(2000.0, 10_000.0)).length() < 400.0)
+  )
+
+  expect passing.size == 2 and passing[0].color != passing[1].color
 }
 
 // A loop that's within a part in 500 of the limit is too close to call by measuring the picture.
