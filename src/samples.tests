@@ -1,8 +1,8 @@
 // Walls for the other tests, and a slow model of the paths on them.
 import graph
-import random
+import random { Rng }
 import ./layout
-import ./pattern { Catalog }
+import ./pattern { Catalog, Pattern }
 import ./wall { Wall }
 import ./wiring { TileSize }
 
@@ -15,6 +15,18 @@ pub fn Sample.wall(self, edit catalog: Catalog) -> Wall {
   var rng = random.new(@seed), limits = Map<(Int, Int), TileSize>()
   for _ in 0..rng.below(40) { limits[(rng.below(@width), rng.below(@height))] = 1 }
   Wall(layout.divide(@width, @height, (x, y) => limits.get((x, y)) else 8), edit catalog, edit rng)
+}
+
+// Rewires a starter a few times. Unlike a wall, it has no liking for gentle bends.
+pub fn any_pattern(size: TileSize, edit catalog: Catalog, edit rng: Rng) -> Frozen<Pattern> {
+  starters = catalog.starters(size)
+  var chosen = starters[rng.below(starters.size)]
+  for _ in 0..rng.below(2 * size) {
+    choices = catalog.rewirings(chosen.wiring, [rng.below(4 * size)]) + [chosen]
+    chosen = choices[rng.below(choices.size)]
+  }
+
+  chosen
 }
 
 // Draws a wall of the smallest tiles. A '/' has its arcs around the top left and bottom right.

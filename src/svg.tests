@@ -5,6 +5,12 @@ import ./samples { Sample }
 import ./strokes { Stroke, attribute, read_strokes, spacing }
 import ./absorb
 
+fn bucket_of(point: Point, size: F64) -> (Int, Int) {
+  x = (point.x / size).floor().to_int() else panic("not a number")
+  y = (point.y / size).floor().to_int() else panic("not a number")
+  (x, y)
+}
+
 // Fails if two points are within a pipe's width, unless they're close along the same pipe. The
 // width is widened by what could hide between the points.
 fn expect_no_touching(strokes: [Stroke], width: F64) {
@@ -12,8 +18,7 @@ fn expect_no_touching(strokes: [Stroke], width: F64) {
   var buckets = Map<(Int, Int), List<(Int, Int)>>()
   for index, stroke in strokes {
     for step, point in stroke.points {
-      x = (point.x / reach).floor().to_int() else panic("not a number")
-      y = (point.y / reach).floor().to_int() else panic("not a number")
+      (x, y) = bucket_of(point, reach)
       for near in 0..9 {
         bucket = buckets.get((x + near % 3 - 1, y + near / 3 - 1)) else continue
         for (other, other_step) in bucket {
@@ -25,6 +30,31 @@ fn expect_no_touching(strokes: [Stroke], width: F64) {
       }
 
       buckets.get_or_insert((x, y), []).push((index, step))
+    }
+  }
+}
+
+// Fails if two strokes of one color come within 0.93 of a cell, unless a third runs between them.
+fn expect_close_strokes_to_differ(strokes: [Stroke]) {
+  reach = 930.0
+  var buckets = Map<(Int, Int, Text), List<(Int, Point)>>()
+  for index, stroke in strokes {
+    for step in 0..stroke.points.size by 3 {
+      point = stroke.points[step]
+      (x, y) = bucket_of(point, reach)
+      for near in 0..9 {
+        bucket = buckets.get((x + near % 3 - 1, y + near / 3 - 1, stroke.color)) else continue
+        for (other, other_point) in bucket {
+          if other == index or (other_point - point).length() >= reach { continue }
+          middle = point.mix(other_point, 0.5)
+          expect strokes.any(
+            third => third.color != stroke.color
+              and third.points.any(between => (between - middle).length() < 100.0)
+          )
+        }
+      }
+
+      buckets.get_or_insert((x, y, stroke.color), []).push((index, point))
     }
   }
 }
@@ -74,6 +104,17 @@ test "that still holds after tiles are turned and rewired" (sample: Sample, min_
   var wall = sample.wall(edit catalog)
   _ = absorb.absorb(edit wall, min_loop, edit catalog, edit rng)
   expect_sound_picture(wall)
+}
+
+test "strokes that come close differ in color, however their tiles are wired" (sample: Sample) {
+  var catalog = Catalog.new(), rng = random.new(sample.seed)
+  var wall = sample.wall(edit catalog)
+  for tile in 0..wall.patterns.size {
+    size = wall.layout.squares[tile].size
+    wall.replace(tile, samples.any_pattern(size, edit catalog, edit rng))
+  }
+
+  expect_close_strokes_to_differ(read_strokes(render(wall, paths.trace(wall), :night)))
 }
 
 test "a palette's paints differ from each other and from the wall" {
