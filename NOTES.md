@@ -19,7 +19,7 @@ The brief leaves these open. Each has the answer that the program gives today.
 7. The same map, options and seed give me the same picture again.
 
 ## Other rules
-- Two paths are neighbors if they use openings that are next to each other on a tile's rim. Paths that only face each other across a large tile's middle may share a color.
+- Two paths are neighbors if they use openings that are next to each other on a tile's rim, or if their center lines come within 0.94 of a cell with no pipe between them. Paths that only face each other across a wider gap may share a color.
 - A tile sits at a multiple of its own size, and is no larger than its busiest cell allows.
 - A cell's level is a blend of the marks nearest its middle, or where the map is finer than the wall, the mean of all those that it covers. The blend is rounded to the nearest level, and one that's exactly halfway goes to the busier.
 - A map's blank lines, trailing spaces and byte-order mark are ignored.

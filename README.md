@@ -37,7 +37,7 @@ The proofs are about the wall as the program holds it: tiles, openings, pipes, p
 - (2) Every opening inside the wall is in the same place as exactly one other, on another tile, and that's the one that is found across the seam. An opening on the border has none.
 - (2) Every path goes on through each seam that it comes to, until it closes or has both ends on the border. Every pipe is on exactly one path, once.
 - (3) Each tile joins all of its openings in pairs, and no two pairs interleave around its rim, which would force a crossing. For a rewiring, that's because it's checked on every call.
-- (4) Each path is given one paint, which isn't the wall's color or the paint of a neighboring path. Writing that paint on that path is only tested.
+- (4) Each path is given one paint, which isn't the wall's color or the paint of a path at the next opening on a tile's rim, or of one that was found to pass close inside a tile. Finding those close passes, and writing the paint on the path, are only tested.
 - (5) A tile is only changed if that leaves fewer undersized loops on the whole wall, and the counts of those found and left are right. src/loops.stet defines the count by walking along the pipes, apart from the code that counts. It takes each pipe's length as given, and measuring that is only tested.
 - (6) No tile is larger than any of its cells allows, and no larger tile that fits and sits at a multiple of its size could take its place. Working out from the map what a cell allows is only tested.
 - (7) The compiler checks that making the picture reads no clock, file or outside randomness.
@@ -50,7 +50,7 @@ The proofs are about the wall as the program holds it: tiles, openings, pipes, p
 
 **Only tested**
 - (2, 3) The picture draws each opening in its place, its pipes never touch, and each path is one stroke that closes or ends at the border. The tests read the SVG back and measure it. They also try every curve that a tile can have, to see that it stays in its tile.
-- (4, 5, 6) In the finished picture, neighboring strokes differ in color, the tiles are where the map asks for them, and the undersized loops are as many as were counted.
+- (4, 5, 6) In the finished picture, strokes that are side by side on a rim or pass close differ in color, the tiles are where the map asks for them, and the undersized loops are as many as were counted.
 - (5) If a turn or a rewiring of a tile would help, one is found, and it's the gentlest. Code that never changed a tile would pass the proofs.
 - (6) The map is read, stretched and blended as exact arithmetic says.
 - (7) Each option reaches the picture, and a seed repeats it.

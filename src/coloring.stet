@@ -1,18 +1,32 @@
 // Chooses a color for each path. Two paths are neighbors if they use openings that are next to each
-// other on some tile's rim, and neighbors never get the same color.
+// other on some tile's rim, or if they pass close to each other inside one. Neighbors never get the
+// same color.
 import ./paths { Path, is_tracing }
+import ./pattern { are_beside }
 import ./seams { Opening, exists }
 import ./wall { Wall }
 
 // Paths don't cross, so their neighbors form a planar graph, and six colors are always enough.
 pub type ColorCount = Int where it >= 6
 
-// One path has an opening, and the other has the next one clockwise on that tile.
+// One path has an opening, and the other has the next one clockwise, or one whose pipe passes
+// close.
 pub spec fn are_neighbors(wall: Wall, a: Path, b: Path) -> Bool {
   opaque
   any opening: Opening {
-    exists(wall.layout, opening) and a.has(wall, opening) and b.has(wall, clockwise(wall, opening))
+    any other: Opening {
+      exists(wall.layout, opening)
+        and exists(wall.layout, other)
+        and a.has(wall, opening)
+        and b.has(wall, other)
+        and (other == clockwise(wall, opening) or pass_close(wall, opening, other))
+    }
   }
+}
+
+spec fn pass_close(wall: Wall, a: Opening, b: Opening) -> Bool {
+  pattern = wall.patterns.get(a.tile) else return false
+  a.tile == b.tile and are_beside(pattern.wiring, pattern.curves, a.number, b.number)
 }
 
 spec fn clockwise(wall: Wall, opening: Opening) -> Opening {
@@ -78,14 +92,15 @@ fn find_neighbors(wall: Wall, paths: [Path]) -> List<Set<Int>> {
   var neighbors = List.filled(paths.size, Set<Int>())
   for tile, rim in rims {
     invariant neighbors.size == paths.size and are_mutual(neighbors)
-    invariant every done in 0..tile { are_noted(neighbors, rims[done], rims[done].size) }
+    invariant are_tiles_noted(neighbors, wall, rims, tile)
 
-    for number, path in rim {
+    pairs = wall.patterns[tile].neighbors
+    for done, (a, b) in pairs {
       invariant neighbors.size == paths.size and are_mutual(neighbors)
-      invariant every done in 0..tile { are_noted(neighbors, rims[done], rims[done].size) }
-      invariant are_noted(neighbors, rim, number)
+      invariant are_tiles_noted(neighbors, wall, rims, tile)
+      invariant are_noted(neighbors, rim, pairs, done)
 
-      other = rim[if number + 1 == rim.size { 0 } else { number + 1 }]
+      (path, other) = (rim[a], rim[b])
       if other == path { continue }
       _ = neighbors[path].add(other)
       _ = neighbors[other].add(path)
@@ -103,11 +118,19 @@ spec fn are_mutual(neighbors: [Set<Int>]) -> Bool {
   }
 }
 
-// The path at each of a rim's first `count` openings has the next one's as a neighbor.
-spec fn are_noted(neighbors: [Set<Int>], rim: [Int], count: Int) -> Bool {
-  every number in 0..min(count, rim.size) {
-    other = rim[if number + 1 == rim.size { 0 } else { number + 1 }]
-    rim[number] == other or 0 <= rim[number] < neighbors.size and neighbors[rim[number]].has(other)
+// The paths at each of the first `count` pairs of a rim's openings are listed as neighbors.
+spec fn are_noted(neighbors: [Set<Int>], rim: [Int], pairs: [(Int, Int)], count: Int) -> Bool {
+  every i in 0..min(count, pairs.size) {
+    if rim.get(pairs[i].0) is some(path) and rim.get(pairs[i].1) is some(other) {
+      path == other or 0 <= path < neighbors.size and neighbors[path].has(other)
+    }
+  }
+}
+
+spec fn are_tiles_noted(neighbors: [Set<Int>], wall: Wall, rims: [List<Int>], count: Int) -> Bool {
+  every tile in 0..min(count, min(rims.size, wall.patterns.size)) {
+    pairs = wall.patterns[tile].neighbors
+    are_noted(neighbors, rims[tile], pairs, pairs.size)
   }
 }
 

@@ -127,26 +127,35 @@ fn Piece.distance_to(self, point: Point) -> F64 {
 // The center lines of two pipes stay at least this far apart.
 pub const clearance = 0.39
 
-// Pipes that come closer than this may be refused. The smallest tile's arcs are 0.414 apart.
-const comfortable_clearance = 0.41
+// Pipes that come this close read as one if they share a color. It's as large as it can be without
+// taking in the opposite pairs of four bends that face each other, which may be 0.966 apart.
+const nearness = 0.94
 
-// Walks along this piece. Each step is too short to get within `clearance` of the other, so no
-// close pass can hide between two steps.
-fn Piece.keeps_clear_of(self, other: Piece) -> Bool {
+// Pipes that keep a gap with less than this to spare may be taken not to. The smallest tile's arcs
+// are 0.414 apart, so they do keep the clearance.
+const leeway = 0.02
+
+// Walks along this piece. Each step is too short to get within `gap` of the other, so no close pass
+// can hide between two steps.
+fn Piece.keeps_gap(self, other: Piece, gap: F64) -> Bool {
   length = @length()
   var walked = 0.0
   while walked <= length {
     distance = other.distance_to(@point_at(walked))
-    if distance < comfortable_clearance { return false }
-    walked += distance - clearance
+    if distance < gap + leeway { return false }
+    walked += distance - gap
   }
 
   true
 }
 
-pub fn Curve.keeps_clear_of(self, other: Curve) -> Bool {
-  @pieces.all(piece => other.pieces.all(other_piece => piece.keeps_clear_of(other_piece)))
+fn Curve.keeps_gap(self, other: Curve, gap: F64) -> Bool {
+  @pieces.all(piece => other.pieces.all(other_piece => piece.keeps_gap(other_piece, gap)))
 }
+
+pub fn Curve.keeps_clear_of(self, other: Curve) -> Bool { @keeps_gap(other, clearance) }
+
+pub fn Curve.comes_near(self, other: Curve) -> Bool { not @keeps_gap(other, nearness) }
 
 pub fn Curve.length(self) -> F64 { @pieces.sum(piece => piece.length()) }
 

@@ -73,7 +73,7 @@ test "opposite fans only clear each other when they're flattened" {
   expect between(2, 1, 6, 0.0).keeps_clear_of(between(2, 2, 5, 0.0))
 }
 
-test "the clearance test agrees with comparing many points" (
+test "the clearance and nearness tests agree with comparing many points" (
   size: TileSize,
   ends: [u8; 4],
   tenths: u8,
@@ -91,4 +91,5 @@ test "the clearance test agrees with comparing many points" (
   }
 
   if first.keeps_clear_of(second) { expect nearest >= 0.39 } else { expect nearest < 0.46 }
+  if first.comes_near(second) { expect nearest < 0.99 } else { expect nearest >= 0.94 }
 }

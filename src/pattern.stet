@@ -10,16 +10,19 @@ pub const units_per_cell = 1000
 pub const roundnesses = [1.0, 0.8, 0.6, 0.4, 0.2, 0.0]
 
 // `curves` and `lengths` have an item for each opening, which describes the pipe that starts there.
+// `neighbors` has the pairs of openings whose pipes are beside each other.
 pub type Pattern {
   pub readonly wiring: Wiring,
   pub readonly curves: List<Curve>,
   pub readonly lengths: List<Size>,
   pub readonly strain: F64,
+  pub readonly neighbors: List<(Int, Int)>,
 }
   claim @curves.size == @wiring.partners.size and @lengths.size == @wiring.partners.size
   // A pipe is as long from either end.
   claim every opening, partner in @wiring.partners { @lengths[opening] == @lengths[partner] }
   claim are_clear(@curves, @wiring.partners)
+  claim has_all_neighbors(@neighbors, @wiring, @curves)
 
 // Every two pipes have passed the clearance test. Each is measured as it's drawn from its lower
 // end.
@@ -29,6 +32,40 @@ spec fn are_clear(curves: [Curve], partners: [Int]) -> Bool {
       if a < partners[a] and b < partners[b] { curves[b].keeps_clear_of(curves[a]) }
     }
   }
+}
+
+// `b` is the next opening clockwise from `a`, or their pipes pass close with no other between them.
+pub fn are_beside(wiring: Wiring, curves: [Curve], a: Int, b: Int) -> Bool {
+  if b == (if a + 1 == curves.size { 0 } else { a + 1 }) { return true }
+
+  // Each pair of pipes is measured once, from their lower ends.
+  a < b
+    and a < wiring.partners[a]
+    and b < wiring.partners[b]
+    and wiring.are_facing(a, b)
+    and curves[b].comes_near(curves[a])
+}
+
+spec fn has_all_neighbors(neighbors: [(Int, Int)], wiring: Wiring, curves: [Curve]) -> Bool {
+  every a in 0..curves.size {
+    every b in 0..curves.size {
+      if are_beside(wiring, curves, a, b) { neighbors.has((a, b)) }
+    }
+  }
+}
+
+fn neighbors_in(wiring: Wiring, curves: [Curve]) -> List<(Int, Int)> {
+  require curves.size == wiring.partners.size
+  claim has_all_neighbors(result, wiring, curves)
+
+  var neighbors = List<(Int, Int)>()
+  for a in 0..curves.size {
+    for b in 0..curves.size {
+      if are_beside(wiring, curves, a, b) { neighbors.push((a, b)) }
+    }
+  }
+
+  neighbors
 }
 
 // Returns none if the pipes would touch at every roundness.
@@ -69,7 +106,7 @@ fn draw_with(wiring: Wiring, roundness: F64) -> Pattern? {
     curves.push(pipe)
   }
 
-  Pattern { wiring, curves, lengths, strain }
+  Pattern { neighbors: neighbors_in(wiring, curves), wiring, curves, lengths, strain }
 }
 
 pub fn to_units(cells: F64) -> Int {

@@ -1,3 +1,5 @@
+import random
+import ./samples
 import ./wiring { corner_fans, tile_sizes }
 
 test "every size can start as any of its corner fans" {
@@ -55,5 +57,24 @@ test "a rewiring changes the chosen pipe and one other" {
     }
 
     expect changed.size == 4 and changed.has(2)
+  }
+}
+
+test "arcs that face each other across the middle are neighbors only if they pass close" {
+  expect draw(corner_fans(4, 3))?.neighbors.has((2, 5)) == true   // They're 0.66 apart.
+  expect draw(corner_fans(4, 2))?.neighbors.has((1, 6)) == false  // They're 2.66 apart.
+}
+
+// The coloring relies on this to leave a color free.
+test "no two pairs of neighbors cross, so that they form a planar graph" (
+  size: TileSize,
+  seed: u16,
+) {
+  var catalog = Catalog.new(), rng = random.new(seed)
+  pattern = samples.any_pattern(size, edit catalog, edit rng)
+  partners = pattern.wiring.partners
+  pipes = pattern.neighbors.map(((a, b)) => [min(a, partners[a]), min(b, partners[b])].sorted())
+  for first in pipes {
+    for second in pipes { expect not first[0] < second[0] < first[1] < second[1] }
   }
 }

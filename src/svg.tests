@@ -34,8 +34,8 @@ fn expect_no_touching(strokes: [Stroke], width: F64) {
   }
 }
 
-// Fails if two strokes of one color come within 0.93 of a cell, unless a third runs between them.
-fn expect_close_strokes_to_differ(strokes: [Stroke]) {
+// Returns a place where two strokes of one color come within 0.93 of a cell, with no third between.
+fn find_clash(strokes: [Stroke]) -> Point? {
   reach = 930.0
   var buckets = Map<(Int, Int, Text), List<(Int, Point)>>()
   for index, stroke in strokes {
@@ -47,16 +47,20 @@ fn expect_close_strokes_to_differ(strokes: [Stroke]) {
         for (other, other_point) in bucket {
           if other == index or (other_point - point).length() >= reach { continue }
           middle = point.mix(other_point, 0.5)
-          expect strokes.any(
+          is_parted = strokes.any(
             third => third.color != stroke.color
               and third.points.any(between => (between - middle).length() < 100.0)
           )
+
+          if not is_parted { return middle }
         }
       }
 
       buckets.get_or_insert((x, y, stroke.color), []).push((index, point))
     }
   }
+
+  none
 }
 
 fn expect_sound_picture(wall: Wall) {
@@ -114,7 +118,7 @@ test "strokes that come close differ in color, however their tiles are wired" (s
     wall.replace(tile, samples.any_pattern(size, edit catalog, edit rng))
   }
 
-  expect_close_strokes_to_differ(read_strokes(render(wall, paths.trace(wall), :night)))
+  expect find_clash(read_strokes(render(wall, paths.trace(wall), :night))) is none
 }
 
 test "a palette's paints differ from each other and from the wall" {

@@ -84,6 +84,13 @@ pub fn Wiring.rejoined(self, a: Int, b: Int) -> Wiring? {
   if has_crossing(partners) { none } else { Wiring { size: @size, partners } }
 }
 
+// No other pipe runs between those at openings `a` and `b`.
+pub fn Wiring.are_facing(self, a: Int, b: Int) -> Bool {
+  require 0 <= a < b < @partners.size
+
+  every opening in a + 1..b { a <= @partners[opening] <= b }
+}
+
 fn has_crossing(partners: [Int]) -> Bool {
   claim result == not is_noncrossing(partners)
 
