@@ -96,8 +96,6 @@ pub fn divide(width: WallSize, height: WallSize, largest_at: fn(Int, Int) -> Til
     invariant every square in squares { is_largest(square, width, height, largest_at) }
 
     for x in 0..width {
-      invariant every square in squares { is_largest(square, width, height, largest_at) }
-
       if owners[y][x] != vacant { continue }
       square = largest_from(x, y, owners, width, height, largest_at)
       prove is_largest(square, width, height, largest_at) by {
@@ -108,6 +106,8 @@ pub fn divide(width: WallSize, height: WallSize, largest_at: fn(Int, Int) -> Til
         } by {
           still_free(other, x, y, owners, squares, width, height)
           prove owners[other.y][other.x] == vacant
+
+          // Every earlier cell is taken, so it starts here, and `largest_from` has tried it.
           prove other.x == x and other.y == y
         }
       }

@@ -60,7 +60,6 @@ pub proof fn has_what_it_meets(wall: Wall, path: Path, opening: Opening) {
   pipes_have_two_ends(wall, opening)
   if path.entries.find(opening) is some(i) {
     before = path.entries[if i > 0 { i - 1 } else { size - 1 }]
-    pipes_have_two_ends(wall, before)
     partners_are_mutual(wall.layout, wall.far_end(before))
   } else if path.entries.find(wall.far_end(opening)) is some(i) {
     if i + 1 < size { prove wall.onward(path.entries[i]) == path.entries[i + 1] }
