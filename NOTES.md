@@ -3,11 +3,13 @@
 ## Open questions
 The brief leaves these open. Each has the answer that the program gives today.
 
-- **When is a loop undersized?** When it's closed, and shorter than `--min-loop` cell widths, measured along the pipe.
+- **When is a loop undersized?** When it's closed, and shorter than `--min-loop` cell widths, measured along the pipe. Its piece in each tile is rounded to a thousandth of a cell.
 - **What happens at the wall's border?** Pipes run off it. Such a path isn't a loop, so it's left alone however short it is.
-- **Must every undersized loop go?** No. One stays if no turn or rewiring of a single tile lowers the count, and the command says how many stayed.
+- **Must every undersized loop go?** No. One stays if no turn of a single tile, or swap of ends between two of its pipes, lowers the count, and the command says how many stayed.
 - **Does "separately colored" mean that no color is used twice?** No. A muralist mixes a few paints, so colors repeat, but never on neighboring paths.
 - **What does a cell ask for if the map is finer than the wall?** The mean of the marks that it covers, so a busy line that's much thinner than a cell fades out. The alternative is its busiest mark, which keeps every line, and makes every speck busy too.
+- **Should a wall that's too large for the machine be refused?** It isn't, so a mistyped size takes memory until there's none left. The alternative is a limit on the area, which the brief doesn't give.
+- **Does joining every loop on a huge wall have to be quick?** It isn't, and README.md has the times. The alternative is to keep track of whole paths as tiles change, which needs a new proof of rule 5.
 
 ## Rules that must always hold
 1. The tiles cover my whole wall, with no gap and no overlap.
@@ -24,5 +26,5 @@ The brief leaves these open. Each has the answer that the program gives today.
 - A cell's level is a blend of the marks nearest its middle, or where the map is finer than the wall, the mean of all those that it covers. The blend is rounded to the nearest level, and one that's exactly halfway goes to the busier.
 - A map's blank lines, trailing spaces and byte-order mark are ignored.
 - A loop's smallest tiles are tried first. Of a tile's changes that would help, the one with the gentlest bends is taken.
-- A side of the wall is at most 1,000,000 cells, which keeps the SVG's coordinates within 32 bits. Only memory limits its area.
+- A side of the wall is at most 1,000,000 cells, which keeps the SVG's coordinates within 32 bits.
 - `--out` is refused if it's the map's file, even if that's redirected to standard input. A saved picture is replaced whole or not at all.

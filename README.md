@@ -10,7 +10,7 @@ Build it with `stet release`, which writes out/main.
     out/main maps/ring.txt --palette plaster --seed 4 -o ring.svg
     printf '..#\n.#.\n#..\n' | out/main - --width 48 --height 48 --min-loop 60 -o slope.svg
 
-A map is rows of equal length, of digits from 0 for calm to 9 for busy. `.` is 0, and `#` is 9. It's stretched over the wall, so it can be of any size. Without one, you get maps/river.txt.
+A map is rows of equal length, of digits from 0 for calm to 9 for busy. `.` is 0, and `#` is 9. It's stretched or shrunk to fit the wall, so it can be of any size. Without one, you get maps/river.txt.
 
 | Mark | 0 to 2 | 3 or 4 | 5 or 6 | 7 to 9 |
 |-|-|-|-|-|
@@ -26,7 +26,7 @@ A map is rows of equal length, of digits from 0 for calm to 9 for busy. `.` is 0
 
 It says on standard error how many undersized loops it found, and how many are left. It exits with 1 for a mistake in the map, 2 for a wrong option or a map that can't be read, and 3 if the picture can't be written.
 
-A wall of a million cells takes about 2 seconds and up to 350 MB. A huge `--min-loop` is much slower, since it follows every path to its end: 12 seconds for 500 by 500.
+A wall of a million cells takes about 2 seconds and up to 360 MB. A huge `--min-loop` is much slower, since it follows every path to its end: 14 seconds for 500 by 500, and over 3 minutes for 1,000 by 1,000.
 
 ## What's proved, and what isn't
 
@@ -52,7 +52,8 @@ The proofs are about the wall as the program holds it: tiles, openings, pipes, p
 - (2, 3) The picture draws each opening in its place, its pipes never touch, and each path is one stroke that closes or ends at the border. The tests read the SVG back and measure it. They also try every curve that a tile can have, to see that it stays in its tile.
 - (4, 5, 6) In the finished picture, strokes that are side by side on a rim or pass close differ in color, the tiles are where the map asks for them, and the undersized loops are as many as were counted.
 - (5) If a turn or a rewiring of a tile would help, one is found, and it's the gentlest. Code that never changed a tile would pass the proofs.
-- (6) The map is read, stretched and blended as exact arithmetic says.
+- (6) The map is read, and blended or averaged, as a slow model says. Turning it around turns what it asks for.
 - (7) Each option reaches the picture, and a seed repeats it.
+- `--out` never replaces the map, whether that's named, linked to or redirected to standard input.
 
 The claims are beside the code, and their longer proofs are in src/proofs/. `stet prove --list-claims` lists them.
