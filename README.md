@@ -18,13 +18,13 @@ A map is rows of equal length, of digits from 0 for calm to 9 for busy. `.` is 0
 
 | Option | Default | |
 |-|-|-|
-| `--width N`, `--height N` | 80, 48 | The wall's size in cells. Multiples of 8 let the largest tiles reach the border. |
+| `--width N`, `--height N` | 80, 48 | The wall's size in cells. Width times height may be at most 1,000,000. Multiples of 8 let the largest tiles reach the border. |
 | `--min-loop N` | 16 | Absorb loops that are shorter than N cells. 0 keeps them all. |
 | `--seed N` | 1 | Each seed gives another picture. |
 | `--palette NAME` | night | `night`, `plaster` or `lagoon`. |
 | `-o FILE` | | Save the picture, and don't print it. |
 
-It says on standard error how many undersized loops it found, and how many are left. It exits with 1 for a mistake in the map, 2 for a wrong option or a map that can't be read, and 3 if the picture can't be written.
+It says on standard error how many undersized loops it found, and how many are left. It exits with 1 for a mistake in the map, 2 for a wrong option, a wall that's too large or a map that can't be read, and 3 if the picture can't be written.
 
 A wall of a million cells takes about 2 seconds and up to 360 MB. A huge `--min-loop` is much slower, since it follows every path to its end: 14 seconds for 500 by 500, and over 3 minutes for 1,000 by 1,000.
 
@@ -41,6 +41,7 @@ The proofs are about the wall as the program holds it: tiles, openings, pipes, p
 - (5) A tile is only changed if that leaves fewer undersized loops on the whole wall, and the counts of those found and left are right. src/loops.stet defines the count by walking along the pipes, apart from the code that counts. It takes each pipe's length as given, and measuring that is only tested.
 - (6) No tile is larger than any of its cells allows, and no larger tile that fits and sits at a multiple of its size could take its place. Working out from the map what a cell allows is only tested.
 - (7) The compiler checks that making the picture reads no clock, file or outside randomness.
+- (8, 9) A wall of more than 1,000,000 cells gets exit code 2, with no map read, nothing drawn, nothing on standard output and no file touched. Any other wall is drawn at its full size, unless something's wrong with the map or `--out`. Reading the size from the command line, and the refusal's words, are only tested.
 
 **Checked on every run**
 - (3) A tile's curves are measured before they're used, and refused if two of its pipes would touch. It's proved that no pair of pipes skips that, but the measuring is only tested.

@@ -10,8 +10,11 @@ import ./svg { Palette }
 
 const default_map: Str = embed "../maps/river.txt"
 
+const max_cells = 1_000_000
+
 // Draws a wall of winding pipes that never cross, as SVG. A map is rows of digits, from 0 or '.'
-// for calm to 9 or '#' for busy, and is stretched over the wall.
+// for calm to 9 or '#' for busy, and is stretched over the wall. The wall may have at most
+// 1,000,000 cells, counted as width times height.
 data Options {
   map: cli.FileOrDash?,       // the map, or - for standard input. Without one, it draws a river
   out: cli.File?,             // save the picture here, and don't print it
@@ -58,6 +61,40 @@ fn report(exit_code: u8, message: Str) -> u8 {
 
 fn main() -> u8 {
   options = cli.read<Options>("winding-tiles") catch e { return cli.report(e) }
+  run(options)
+}
+
+fn run(options: Options) -> u8 {
+  // A wall that's too large is refused before anything is read, drawn, printed or saved.
+  claim if options.width * options.height > 1_000_000 {
+    result == 2
+      and read_sketch never called
+      and would_overwrite_map never called
+      and mural.paint never called
+      and io.save_or_print never called
+  }
+
+  claim never uses files except [read_sketch, would_overwrite_map, io.save_or_print]
+  claim never uses Stdin except [read_sketch]
+  claim never uses Stdout except [io.save_or_print]
+
+  // Any other wall is drawn, at its full size, unless something's wrong with the map or --out.
+  claim if options.width * options.height <= 1_000_000 {
+    mural.paint called
+      or read_sketch failed
+      or would_overwrite_map failed
+      or would_overwrite_map returned true
+  }
+
+  claim before mural.paint(_, design) {
+    design.width == options.width and design.height == options.height
+  }
+
+  if options.width * options.height > max_cells {
+    wall = "a wall of {options.width.with_commas()} by {options.height.with_commas()} cells"
+    return report(2, "{wall} is too large; it may have {max_cells.with_commas()} in all")
+  }
+
   map = read_sketch(options.map) catch e {
     return match e {
       sketch.Problem(problem) => report(1, "{problem}")

@@ -13,3 +13,16 @@ draw() {
 draw 1003 997
 draw 1000000 1
 draw 1 1000000
+
+# A million cells are allowed, and one more isn't.
+echo . | "$PROGRAM" - --width 1000 --height 1000 --min-loop 0 -o wall.svg > printed 2> summary
+grep -q ' 15,625 tiles' summary
+test ! -s printed
+
+cp wall.svg kept.svg
+code=0
+"$PROGRAM" --width 101 --height 9901 -o wall.svg > printed 2> refusal || code=$?
+test "$code" = 2
+grep -q '101 by 9,901 cells is too large' refusal
+test ! -s printed
+cmp wall.svg kept.svg
