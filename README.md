@@ -55,6 +55,7 @@ The proofs are about the wall as the program holds it: tiles, openings, pipes, p
 - (5) If a turn or a rewiring of a tile would help, one is found, and it's the gentlest. Code that never changed a tile would pass the proofs.
 - (6) The map is read, and blended or averaged, as a slow model says. Turning it around turns what it asks for.
 - (7) Each option reaches the picture, and a seed repeats it.
+- The picture has the wall's shape, at 24 pixels to a cell, and the wall's color fills it.
 - `--out` never replaces the map, whether that's named, linked to or redirected to standard input.
 
 The claims are beside the code, and their longer proofs are in src/proofs/. `stet prove --list-claims` lists them.

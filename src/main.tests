@@ -16,6 +16,12 @@ fn failure(exit_code: u8, message: Str) -> CommandResult {
   CommandResult { exit_code, stderr: "winding-tiles: {message}\n" }
 }
 
+fn calm_picture(options: Str) -> Text {
+  result = run_command("- {options}", input: ".\n")
+  expect result.exit_code == 0
+  result.stdout
+}
+
 test "with no arguments it prints a picture" with scenarios {
   with_tool(() => {
     result = run_command("")
@@ -65,6 +71,34 @@ test "loops are absorbed up to the size that's asked for" with scenarios {
     expect joined.stderr.contains(
       " 32 paths, {untouched.stdout.count(" Z")} undersized loops found, 0 left "
     )
+  })
+}
+
+test "the pictures of a wide wall and a tall one" with scenarios {
+  with_tool(() => {
+    expect calm_picture("--width 2 --height 1 --palette plaster") == """
+      <svg xmlns="http://www.w3.org/2000/svg" width="48" height="24" viewBox="0 0 2000 1000">
+      <rect width="2000" height="1000" fill="#f4ecdc"/>
+      <g fill="none" stroke-width="320" stroke-linejoin="round">
+      <path stroke="#dd9a1f" d="M500,0 A500,500,0,0,1,0,500"/>
+      <path stroke="#c4452d" d="M500,1000 A500,500,0,0,1,1000,500 A500,500,0,0,0,1500,0"/>
+      <path stroke="#1f4e79" d="M2000,500 A500,500,0,0,0,1500,1000"/>
+      </g>
+      </svg>
+
+      """
+
+    expect calm_picture("--width 1 --height 2") == """
+      <svg xmlns="http://www.w3.org/2000/svg" width="24" height="48" viewBox="0 0 1000 2000">
+      <rect width="1000" height="2000" fill="#141a2b"/>
+      <g fill="none" stroke-width="320" stroke-linejoin="round">
+      <path stroke="#2fb8a6" d="M500,0 A500,500,0,0,1,0,500"/>
+      <path stroke="#ef6f51" d="M1000,500 A500,500,0,0,0,500,1000 A500,500,0,0,1,0,1500"/>
+      <path stroke="#f4b942" d="M1000,1500 A500,500,0,0,0,500,2000"/>
+      </g>
+      </svg>
+
+      """
   })
 }
 

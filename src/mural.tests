@@ -2,7 +2,7 @@
 import vectors { vec2 }
 import ./layout { Square }
 import ./samples { Side }
-import ./strokes { Stroke, read_strokes }
+import ./strokes { Stroke, attribute, read_strokes }
 
 data Job { width: Side, height: Side, min_loop: u8, seed: u16, palette: Palette }
 
@@ -104,6 +104,27 @@ test "that holds with one busy corner, and however many loops are absorbed" {
   map = sketch.parse(each("#..\n...", "..#\n...", "...\n#..", "...\n..#"))
   min_loop = each(0, 16, Int.max_value())
   expect_tiles_and_colors(map, Design { width: 35, height: 17, min_loop, seed: 1, palette: :night })
+}
+
+// The picture begins with a background, which has no offset and is as large as the view.
+fn expect_frame(map: Sketch, design: Design) {
+  Design { width, height, palette, .. } = design
+  lines = paint(map, design).svg.lines()
+  expect attribute(lines[0], "width") == "{24 * width}"
+  expect attribute(lines[0], "height") == "{24 * height}"
+  expect attribute(lines[0], "viewBox") == "0 0 {1000 * width} {1000 * height}"
+  expect lines[1]
+    == "<rect width=\"{1000 * width}\" height=\"{1000 * height}\" fill=\"{palette.background}\"/>"
+}
+
+test "the picture has the wall's shape, and the wall's color fills it" (job: Job) {
+  expect_frame(job.sketch(), job.design())
+}
+
+test "that holds for a wide wall and a tall one, in every palette" {
+  (width, height) = each((2, 1), (1, 2), (80, 48))
+  design = Design { width, height, min_loop: 16, seed: 1, palette: each(Palette.all) }
+  expect_frame(sketch.parse("."), design)
 }
 
 const river: Str = embed "../maps/river.txt"
