@@ -56,6 +56,7 @@ The proofs are about the wall as the program holds it: tiles, openings, pipes, p
 - (6) The map is read, and blended or averaged, as a slow model says. Turning it around turns what it asks for.
 - (7) Each option reaches the picture, and a seed repeats it.
 - The picture has the wall's shape, at 24 pixels to a cell, and the wall's color fills it.
+- On the default wall with an all-calm map, over half of the pipe's length is in arcs with a radius of a cell or more, for seeds 1 to 20.
 - `--out` never replaces the map, whether that's named, linked to or redirected to standard input.
 
 The claims are beside the code, and their longer proofs are in src/proofs/. `stet prove --list-claims` lists them.

@@ -102,6 +102,35 @@ test "the pictures of a wide wall and a tall one" with scenarios {
   })
 }
 
+test "the picture of one calm tile, which is four fans of arcs" with scenarios {
+  with_tool(() => {
+    expect calm_picture("--width 8 --height 8") == """
+      <svg xmlns="http://www.w3.org/2000/svg" width="192" height="192" viewBox="0 0 8000 8000">
+      <rect width="8000" height="8000" fill="#141a2b"/>
+      <g fill="none" stroke-width="320" stroke-linejoin="round">
+      <path stroke="#5b9be0" d="M500,0 A500,500,0,0,1,0,500"/>
+      <path stroke="#9bcb5c" d="M1500,0 A1500,1500,0,0,1,0,1500"/>
+      <path stroke="#9c84e0" d="M2500,0 A2500,2500,0,0,1,0,2500"/>
+      <path stroke="#5b9be0" d="M3500,0 A3500,3500,0,0,1,0,3500"/>
+      <path stroke="#f4b942" d="M4500,0 A4500,4500,0,0,1,0,4500"/>
+      <path stroke="#9bcb5c" d="M5500,0 A2500,2500,0,0,0,8000,2500"/>
+      <path stroke="#9c84e0" d="M6500,0 A1500,1500,0,0,0,8000,1500"/>
+      <path stroke="#2fb8a6" d="M7500,0 A500,500,0,0,0,8000,500"/>
+      <path stroke="#ef6f51" d="M8000,3500 A4500,4500,0,0,0,3500,8000"/>
+      <path stroke="#2fb8a6" d="M8000,4500 A3500,3500,0,0,0,4500,8000"/>
+      <path stroke="#d9669f" d="M8000,5500 A2500,2500,0,0,0,5500,8000"/>
+      <path stroke="#f2e6cf" d="M8000,6500 A1500,1500,0,0,0,6500,8000"/>
+      <path stroke="#5b9be0" d="M8000,7500 A500,500,0,0,0,7500,8000"/>
+      <path stroke="#f2e6cf" d="M2500,8000 A2500,2500,0,0,0,0,5500"/>
+      <path stroke="#d9669f" d="M1500,8000 A1500,1500,0,0,0,0,6500"/>
+      <path stroke="#2fb8a6" d="M500,8000 A500,500,0,0,0,0,7500"/>
+      </g>
+      </svg>
+
+      """
+  })
+}
+
 test "a palette changes the colors" with scenarios {
   with_tool(() => {
     expect run_command("--width 2 --height 2 --palette plaster").stdout.contains(`fill="#f4ecdc"`)

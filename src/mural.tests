@@ -127,6 +127,13 @@ test "that holds for a wide wall and a tall one, in every palette" {
   expect_frame(sketch.parse("."), design)
 }
 
+test "over half of a calm wall's pipe is in arcs with a radius of a cell or more" {
+  design = Design { width: 80, height: 48, min_loop: 16, seed: each(1..=20), palette: :night }
+  strokes = read_strokes(paint(sketch.parse("."), design).svg)
+  wide_arcs = strokes.flat_map(stroke => stroke.arcs.filter(arc => arc.radius >= 1.0))
+  expect wide_arcs.sum(arc => arc.length) > strokes.sum(stroke => stroke.length()) / 2.0
+}
+
 const river: Str = embed "../maps/river.txt"
 
 test "two paths that brush past each other in the middle of a tile differ in color" {

@@ -5,7 +5,16 @@ import ./curve { Point }
 
 // A pipe as it's drawn, with points at most `spacing` apart. `joints` are where its arcs and
 // lines end. They're all in the SVG's units.
-pub data Stroke { color: Text, points: List<Point>, joints: List<Point>, is_closed: Bool }
+pub data Stroke {
+  color: Text,
+  points: List<Point>,
+  joints: List<Point>,
+  arcs: List<Arc>,
+  is_closed: Bool,
+}
+
+// In cells.
+pub data Arc { radius: F64, length: F64 }
 
 pub const spacing = 40.0
 
@@ -16,13 +25,14 @@ pub fn attribute(element: Str, name: Str) -> Str {
 
 pub fn read_strokes(svg: Str) -> List<Stroke> {
   svg.lines().filter(line => line.starts_with("<path")).map(line => {
-    var points = List<Point>(), joints = List<Point>(), is_closed = false
+    var points = List<Point>(), joints = List<Point>(), arcs = List<Arc>(), is_closed = false
     for command in attribute(line, "d").words() {
       numbers = command[1..].split(',').filter_map(number => number.to_float())
       match (command[0], numbers[..]) {
         ('M', [x, y]) if points.is_empty() => points.push(vec2(x, y))
         ('L', [x, y]) => add_line(edit points, vec2(x, y))
-        ('A', [radius, _, _, _, sweep, x, y]) => add_arc(edit points, radius, sweep, vec2(x, y))
+        ('A', [radius, _, _, _, sweep, x, y]) =>
+          arcs.push(add_arc(edit points, radius, sweep, vec2(x, y)))
         ('Z', []) => is_closed = true
         else => panic("unexpected {command}")
       }
@@ -30,7 +40,7 @@ pub fn read_strokes(svg: Str) -> List<Stroke> {
       joints.push(points[points.size - 1])
     }
 
-    Stroke { color: attribute(line, "stroke"), points, joints, is_closed }
+    Stroke { color: attribute(line, "stroke"), points, joints, arcs, is_closed }
   })
 }
 
@@ -45,7 +55,7 @@ fn add_line(edit points: List<Point>, end: Point) {
   points.push(end)
 }
 
-fn add_arc(edit points: List<Point>, radius: F64, sweep: F64, end: Point) {
+fn add_arc(edit points: List<Point>, radius: F64, sweep: F64, end: Point) -> Arc {
   start = points[points.size - 1]
   half = (end - start) * 0.5
   sign = 2.0 * sweep - 1.0
@@ -61,6 +71,7 @@ fn add_arc(edit points: List<Point>, radius: F64, sweep: F64, end: Point) {
   }
 
   points.push(end)
+  Arc { radius: radius / 1000.0, length: angle * radius / 1000.0 }
 }
 
 // In cells. Measuring an arc by its points makes it shorter by less than a part in a thousand.
