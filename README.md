@@ -39,6 +39,7 @@ The proofs are about the wall as the program holds it: tiles, openings, pipes, p
 - (3) Each tile joins all of its openings in pairs, and no two pairs interleave around its rim, which would force a crossing. For a rewiring, that's because it's checked on every call.
 - (4) Each path is given one paint, which isn't the wall's color or the paint of a path at the next opening on a tile's rim, or of one that was found to pass close inside a tile. Finding those close passes, and writing the paint on the path, are only tested.
 - (5) A tile is only changed if that leaves fewer undersized loops on the whole wall, and the counts of those found and left are right. src/loops.stet defines the count by walking along the pipes, apart from the code that counts. It takes each pipe's length as given, and measuring that is only tested.
+- (5) Each change is counted once, as the turn or the rewiring that it was proposed as. Telling which it is, and printing the counts, are only tested.
 - (6) No tile is larger than any of its cells allows, and no larger tile that fits and sits at a multiple of its size could take its place. Working out from the map what a cell allows is only tested.
 - (7) The compiler checks that making the picture reads no clock, file or outside randomness.
 - (8, 9) A wall of more than 1,000,000 cells gets exit code 2, with no map read, nothing drawn, nothing on standard output and no file touched. Any other wall is drawn at its full size, unless something's wrong with the map or `--out`. Reading the size from the command line, and the refusal's words, are only tested.
@@ -57,6 +58,7 @@ The proofs are about the wall as the program holds it: tiles, openings, pipes, p
 - (7) Each option reaches the picture, and a seed repeats it.
 - The picture has the wall's shape, at 24 pixels to a cell, and the wall's color fills it.
 - On the default wall with an all-calm map, over half of the pipe's length is in arcs with a radius of a cell or more, for seeds 1 to 20.
+- Each number in the line on standard error is the one that its words name, and a change that's called a turn does turn its tile.
 - `--out` never replaces the map, whether that's named, linked to or redirected to standard input.
 
 The claims are beside the code, and their longer proofs are in src/proofs/. `stet prove --list-claims` lists them.

@@ -23,6 +23,12 @@ pub fn absorb(edit wall: Wall, min_loop: MinLoop, edit catalog: Catalog, edit rn
   claim if result.left == result.found { identical(wall, old wall) }
   claim identical(wall.layout, old wall.layout)
 
+  // Each change is counted once, as the kind that it was proposed as.
+  claim result.turns + result.rewirings == Wall.replace.calls.size
+  claim result.turns == change.propose.calls.count(
+    call => call.result is some(some(accepted)) and accepted.kind == :turn
+  )
+
   var loops = undersized_loops(wall, min_loop)
   var tally = Tally { found: loops.size, left: loops.size }
   loop {

@@ -35,6 +35,27 @@ test "each proposal lowers the whole wall's count by what it says" (sample: Samp
   }
 }
 
+test "a change is called a turn if it turns the tile, and a rewiring if it swaps two ends" (
+  sample: Sample,
+  min_loop: u8,
+) {
+  var catalog = Catalog.new()
+  wall = sample.wall(edit catalog)
+  for tile, pattern in wall.patterns {
+    change = propose(wall, tile, min_loop, edit catalog) else continue
+    (before, after) = (pattern.wiring, change.pattern.wiring)
+
+    // A change that's both, as any to the smallest tile is, counts as a turn.
+    if [1, 2, 3].any(quarters => before.turned(quarters * before.size) == after) {
+      expect change.kind == :turn
+    } else {
+      openings = List.filled_by(before.partners.size, number => number)
+      expect change.kind == :rewiring
+      expect openings.count(opening => before.partners[opening] != after.partners[opening]) == 4
+    }
+  }
+}
+
 // Tries every turn, and every swap of ends between any two pipes, and counts the whole wall for
 // each.
 fn least_strain_that_helps(wall: Wall, tile: Int, min_loop: Int, edit catalog: Catalog) -> F64? {

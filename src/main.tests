@@ -2,6 +2,7 @@
 import server/scenarios {
   CommandResult, check_all_or_nothing, read_file, run_command, start_command,
 }
+import ./absorb { Tally }
 
 fn with_tool(scene: fn()) {
   scenarios.run(
@@ -71,6 +72,50 @@ test "loops are absorbed up to the size that's asked for" with scenarios {
     expect joined.stderr.contains(
       " 32 paths, {untouched.stdout.count(" Z")} undersized loops found, 0 left "
     )
+  })
+}
+
+// Reads each of a summary's numbers by the words that follow it, and compares it with the mural's.
+fn expect_summary_of(picture: Mural, line: Str) {
+  Tally { found, left, turns, rewirings } = picture.undersized
+  for (name, count) in [
+    ("tile", picture.tiles),
+    ("path", picture.paths),
+    ("undersized loop", found),
+    ("left", left),
+    ("turn", turns),
+    ("rewiring", rewirings),
+  ] {
+    number = line.cut_text(" {name}").0.words().last() else panic("no number is before {name}")
+    expect number.replace(",", "").to_int() == count
+  }
+}
+
+test "each number in the summary is the one that its words name" (counts: [u32; 6]) {
+  undersized = Tally { found: counts[0], left: counts[1], turns: counts[2], rewirings: counts[3] }
+  picture = Mural { svg: "", tiles: counts[4], paths: counts[5], undersized }
+  expect_summary_of(picture, summary(picture))
+}
+
+test "the summary is of the picture that's printed" with scenarios {
+  design = Design { width: 32, height: 24, min_loop: 16, seed: 2, palette: :night }
+  picture = mural.paint(sketch.parse("#."), design)
+  Tally { found, left, turns, rewirings } = picture.undersized
+
+  // They all differ, so that none could stand in for another.
+  expect Set.of([picture.tiles, picture.paths, found, left, turns, rewirings]).size == 6
+  with_tool(() => {
+    result = run_command("- --width 32 --height 24 --seed 2", input: "#.")
+    expect result.stdout == picture.svg
+    expect_summary_of(picture, result.stderr)
+  })
+}
+
+test "a wall of the smallest tiles takes turns, and no rewiring" with scenarios {
+  line = "256 tiles, 32 paths, 21 undersized loops found, 0 left after 21 turns and 0 rewirings"
+  with_tool(() => {
+    expect run_command("- --width 16 --height 16 -o wall.svg", input: "#\n")
+      == CommandResult { exit_code: 0, stderr: "winding-tiles: {line}\n" }
   })
 }
 
