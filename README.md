@@ -56,6 +56,7 @@ The proofs are about the wall as the program holds it: tiles, openings, pipes, p
 - (5) If a turn or a rewiring of a tile would help, one is found, and it's the gentlest. Code that never changed a tile would pass the proofs.
 - (6) The map is read, and blended or averaged, as a slow model says. Turning it around turns what it asks for.
 - (7) Each option reaches the picture, and a seed repeats it.
+- (9) Five walls, one of them of a million cells, give the pictures and the counts that they gave before there was a limit.
 - The picture has the wall's shape, at 24 pixels to a cell, and the wall's color fills it.
 - On the default wall with an all-calm map, over half of the pipe's length is in arcs with a radius of a cell or more, for seeds 1 to 20.
 - Each number in the line on standard error is the one that its words name, and a change that's called a turn does turn its tile.
