@@ -1,4 +1,4 @@
-// Divides the wall into square tiles.
+// Divides the wall into square tiles, and leaves bare the cells that mustn't have one.
 part proofs/layout
 
 import ./wiring { TileSize, tile_sizes }
@@ -22,9 +22,6 @@ pub type Layout {
 }
   claim is_grid(@owners, @width, @height)
   claim owners_match(@owners, @squares, @width, @height)
-  claim every y in 0..@height {
-    every x in 0..@width { @owners[y][x] != vacant }
-  }
 
 const vacant = -1
 
@@ -48,11 +45,11 @@ spec fn is_aligned(square: Square) -> Bool {
   square.x % square.size == 0 and square.y % square.size == 0
 }
 
-// None of the square's cells asks for a smaller tile.
-spec fn is_calm(square: Square, largest_at: fn(Int, Int) -> TileSize) -> Bool {
+// None of the square's cells asks for a smaller tile, or for none.
+spec fn is_calm(square: Square, largest_at: fn(Int, Int) -> TileSize?) -> Bool {
   every y in square.y..square.y + square.size {
     every x in square.x..square.x + square.size {
-      if largest_at(x, y) returns largest { square.size <= largest }
+      if largest_at(x, y) returns limit { limit is some(largest) and square.size <= largest }
     }
   }
 }
@@ -61,7 +58,7 @@ spec fn would_do(
   square: Square,
   width: Int,
   height: Int,
-  largest_at: fn(Int, Int) -> TileSize,
+  largest_at: fn(Int, Int) -> TileSize?,
 ) -> Bool {
   is_aligned(square)
     and square.x + square.size <= width
@@ -74,7 +71,7 @@ pub spec fn is_largest(
   square: Square,
   width: Int,
   height: Int,
-  largest_at: fn(Int, Int) -> TileSize,
+  largest_at: fn(Int, Int) -> TileSize?,
 ) -> Bool {
   opaque
   would_do(square, width, height, largest_at) and every other: Square {
@@ -85,10 +82,16 @@ pub spec fn is_largest(
 }
 
 // Gives each cell the largest tile that `largest_at` allows for all of that tile's cells. A tile
-// sits at a multiple of its own size, so that it's a quarter of the place of a larger one.
-pub fn divide(width: WallSize, height: WallSize, largest_at: fn(Int, Int) -> TileSize) -> Layout {
+// sits at a multiple of its own size, so that it's a quarter of the place of a larger one. A cell
+// for which `largest_at` is none stays bare.
+pub fn divide(width: WallSize, height: WallSize, largest_at: fn(Int, Int) -> TileSize?) -> Layout {
   claim result.width == width and result.height == height
   claim every square in result.squares { is_largest(square, width, height, largest_at) }
+  claim every y in 0..height {
+    every x in 0..width {
+      if largest_at(x, y) returns limit { result.is_tiled(x, y) == (limit is not none) }
+    }
+  }
 
   var squares = List<Square>(), owners = List.filled(height, List.filled(width, vacant))
   for y in 0..height {
@@ -97,7 +100,7 @@ pub fn divide(width: WallSize, height: WallSize, largest_at: fn(Int, Int) -> Til
 
     for x in 0..width {
       if owners[y][x] != vacant { continue }
-      square = largest_from(x, y, owners, width, height, largest_at)
+      square = largest_from(x, y, owners, width, height, largest_at) else continue
       prove is_largest(square, width, height, largest_at) by {
         prove every other: Square {
           if other.covers(x, y) and would_do(other, width, height, largest_at) {
@@ -107,7 +110,8 @@ pub fn divide(width: WallSize, height: WallSize, largest_at: fn(Int, Int) -> Til
           still_free(other, x, y, owners, squares, width, height)
           prove owners[other.y][other.x] == vacant
 
-          // Every earlier cell is taken, so it starts here, and `largest_from` has tried it.
+          // Every earlier cell is taken or has to stay bare, so it starts here, and `largest_from`
+          // has tried it.
           prove other.x == x and other.y == y
         }
       }
@@ -120,27 +124,34 @@ pub fn divide(width: WallSize, height: WallSize, largest_at: fn(Int, Int) -> Til
   Layout { width, height, squares, owners }
 }
 
-// Returns the largest tile that can go on vacant cells, with its top left one at (x, y).
+// Returns the largest tile that can go on vacant cells, with its top left one at (x, y), or none
+// if that cell has to stay bare.
 fn largest_from(
   x: Coordinate,
   y: Coordinate,
   owners: [List<Int>],
   width: WallSize,
   height: WallSize,
-  largest_at: fn(Int, Int) -> TileSize,
-) -> Square {
+  largest_at: fn(Int, Int) -> TileSize?,
+) -> Square? {
   proved require is_grid(owners, width, height)
     and x < width
     and y < height
     and owners[y][x] == vacant
-  claim result.x == x and result.y == y
-  claim has_room(owners, result, width, height) and would_do(result, width, height, largest_at)
+  claim if result is some(square) {
+    square.x == x
+      and square.y == y
+      and has_room(owners, square, width, height)
+      and would_do(square, width, height, largest_at)
+  }
+
+  claim if result is none and largest_at(x, y) returns limit { limit is none }
   claim every other: Square {
     if other.x == x
         and other.y == y
         and has_room(owners, other, width, height)
         and would_do(other, width, height, largest_at) {
-      other.size <= result.size
+      result is some(square) and other.size <= square.size
     }
   }
 
@@ -154,7 +165,7 @@ fn largest_from(
     }
   }
 
-  panic("the smallest tile goes anywhere")
+  none
 }
 
 fn has_room(owners: [List<Int>], square: Square, width: WallSize, height: WallSize) -> Bool {
@@ -165,12 +176,13 @@ fn has_room(owners: [List<Int>], square: Square, width: WallSize, height: WallSi
     }
 }
 
-fn is_allowed(square: Square, largest_at: fn(Int, Int) -> TileSize) -> Bool {
+fn is_allowed(square: Square, largest_at: fn(Int, Int) -> TileSize?) -> Bool {
   claim result == is_calm(square, largest_at)
 
   for y in square.y..square.y + square.size {
     for x in square.x..square.x + square.size {
-      if largest_at(x, y) < square.size { return false }
+      largest = largest_at(x, y) else return false
+      if largest < square.size { return false }
     }
   }
 
@@ -190,12 +202,16 @@ fn mark(edit owners: List<List<Int>>, square: Square, tile: Int) {
   }
 }
 
-pub fn Layout.tile_at(self, x: Int, y: Int) -> Int {
-  require 0 <= x < @width and 0 <= y < @height
+pub fn Layout.has_cell(self, x: Int, y: Int) -> Bool { 0 <= x < @width and 0 <= y < @height }
 
-  // Every cell of the wall is under exactly one tile.
-  claim 0 <= result < @squares.size
-  claim every tile in 0..@squares.size { @squares[tile].covers(x, y) == (tile == result) }
+// Returns none for a cell that's bare, or off the wall.
+pub fn Layout.tile_at(self, x: Int, y: Int) -> Int? {
+  // No cell is under two tiles, and none that's off the wall is under any.
+  claim if result is some(tile) { 0 <= tile < @squares.size }
+  claim every tile in 0..@squares.size { @squares[tile].covers(x, y) == (result == tile) }
 
+  if not @has_cell(x, y) or @owners[y][x] == vacant { return none }
   @owners[y][x]
 }
+
+pub fn Layout.is_tiled(self, x: Int, y: Int) -> Bool { @tile_at(x, y) is not none }

@@ -17,26 +17,36 @@ test "one busy cell splits only the tiles around it" {
   expect sizes(layout) == [1, 1, 2, 4, 1, 1, 2, 2, 4, 4]
 }
 
-test "each cell is under the largest aligned square that fits and is calm enough" (
+test "a bare cell splits the tiles around it too, and has none itself" {
+  layout = divide(8, 8, (x, y) => if x == 0 and y == 0 { none } else { 8 })
+  expect sizes(layout) == [1, 2, 4, 1, 1, 2, 2, 4, 4]
+  expect layout.tile_at(0, 0) is none and layout.tile_at(1, 0) == 0
+}
+
+test "each cell is under the largest aligned square that fits and is calm enough, if any is" (
   width: Side,
   height: Side,
-  marks: List<(Cell, Cell, TileSize)>,
+  marks: List<(Cell, Cell, TileSize?)>,
 ) {
-  var limits = Map<(Int, Int), TileSize>()
+  var limits = Map<(Int, Int), TileSize?>()
   for (x, y, size) in marks { limits[(x, y)] = size }
-  layout = divide(width, height, (x, y) => limits.get((x, y)) else 8)
+  layout =
+    divide(width, height, (x, y) => if limits.get((x, y)) is some(limit) { limit } else { 8 })
 
-  expect layout.squares.sum(square => square.size * square.size) == width * height
+  bare = limits.count((cell, limit) => limit is none and cell.0 < width and cell.1 < height)
+  expect layout.squares.sum(square => square.size * square.size) == width * height - bare
   for y in 0..height {
     for x in 0..width {
       blocks = tile_sizes.map(size => Square { x: x - x % size, y: y - y % size, size })
       largest = blocks.last_where(
         block => block.x + block.size <= width
           and block.y + block.size <= height
-          and limits.all((cell, limit) => limit >= block.size or not block.covers(cell.0, cell.1))
+          and limits.all(
+            (cell, limit) => (limit else 0) >= block.size or not block.covers(cell.0, cell.1)
+          )
       )
 
-      expect layout.squares[layout.tile_at(x, y)] == largest
+      expect layout.tile_at(x, y).map(tile => layout.squares[tile]) == largest
     }
   }
 }

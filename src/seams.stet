@@ -41,7 +41,7 @@ pub fn across(layout: Layout, opening: Opening) -> Opening? {
   side = side_of(layout.squares[opening.tile].size, opening.number)
   x = (spot.x - side.inward_x) / 2
   y = (spot.y - side.inward_y) / 2
-  tile = layout.tile_at(x, y)
+  tile = layout.tile_at(x, y) else panic("no map leaves a cell bare yet")
 
   // The neighbor can't reach back over the seam, so its cell is on its rim.
   prove layout.tile_at(x + side.inward_x, y + side.inward_y) == opening.tile
