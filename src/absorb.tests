@@ -7,6 +7,15 @@ test "a field of rings is absorbed by turning tiles" {
   expect tally == Tally { found: 5, left: 0, turns: 5, rewirings: 0 }
 }
 
+test "a loop through bends is counted with their length, and absorbed by changing a tile" {
+  // The tile makes two rings of 3.14 cells, or if it's turned, one loop of 6.28.
+  (min_loop, found, left) = each((3, 0, 0), (4, 2, 0), (6, 2, 0), (7, 2, 1))
+  var catalog = Catalog.new(), rng = random.new(0)
+  var wall = samples.drawn(["...", "./.", "..."])
+  tally = absorb(edit wall, min_loop, edit catalog, edit rng)
+  expect tally == Tally { found, left, turns: min(found, 1) }
+}
+
 test "the tally is true, and no change that would help is left" (sample: Sample, min_loop: u8) {
   var catalog = Catalog.new(), rng = random.new(sample.seed)
   var wall = sample.wall(edit catalog)

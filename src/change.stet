@@ -7,7 +7,7 @@ import ./loops {
   leads_to, only_loops_through_change, reached, undersized_count, walk_is_kept, walks_add,
 }
 import ./pattern { Catalog, Pattern, units_per_cell }
-import ./seams { Opening, exists, partner_of, partners_are_mutual }
+import ./seams { Opening, bend_length, exists, partner_of, partners_are_mutual }
 import ./wall { Wall, pipes_have_two_ends }
 
 // A loop is undersized if it's shorter than this many cells.
@@ -43,18 +43,20 @@ fn surroundings_of(wall: Wall, tile: Size, min_loop: MinLoop) -> Surroundings {
 fn detour_from(wall: Wall, exit: Opening, min_loop: MinLoop) -> Detour? {
   claim is_detour(wall, min_loop, exit, result)
 
-  first = try seams.across(wall.layout, exit)
-  var entry = first, length = 0
+  bend = seams.bend_from(wall.layout, exit)
+  first = try seams.opening_after(wall.layout, bend)
+  var entry = first, length = bend.length()
   spec var steps = Steps { count: 0 }
   while entry.tile != exit.tile {
     invariant steps.count >= 0 and avoids(wall, exit.tile, first, steps.count)
     invariant reached(wall, first, steps.count) == entry
-      and distance(wall, first, steps.count) == length
+      and bend_length(wall.layout, exit) + distance(wall, first, steps.count) == length
 
-    length += wall.length(entry)
+    step = wall.step(entry)
+    length += step.length
     spec steps = Steps { count: steps.count + 1 }
     if not is_short(length, min_loop) { return none }
-    entry = try wall.next(entry)
+    entry = try step.next
   }
 
   Detour { returns_at: entry.number, length }

@@ -1,6 +1,6 @@
 // Chooses a color for each path. Two paths are neighbors if they use openings that are next to each
-// other on some tile's rim, or if they pass close to each other inside one. Neighbors never get the
-// same color.
+// other on some tile's rim, or if they pass close to each other inside one or in the margin.
+// Neighbors never get the same color.
 import ./paths { Path, is_tracing }
 import ./pattern { are_beside }
 import ./seams { Opening, exists }
@@ -9,8 +9,8 @@ import ./wall { Wall }
 // Paths don't cross, so their neighbors form a planar graph, and six colors are always enough.
 pub type ColorCount = Int where it >= 6
 
-// One path has an opening, and the other has the next one clockwise, or one whose pipe passes
-// close.
+// One path has an opening, and the other has the next one clockwise, or one whose pipe or bend
+// passes close.
 pub spec fn are_neighbors(wall: Wall, a: Path, b: Path) -> Bool {
   opaque
   any opening: Opening {
@@ -19,7 +19,9 @@ pub spec fn are_neighbors(wall: Wall, a: Path, b: Path) -> Bool {
         and exists(wall.layout, other)
         and a.has(wall, opening)
         and b.has(wall, other)
-        and (other == clockwise(wall, opening) or pass_close(wall, opening, other))
+        and (other == clockwise(wall, opening)
+          or pass_close(wall, opening, other)
+          or bends_pass_close(wall, opening, other))
     }
   }
 }
@@ -27,6 +29,18 @@ pub spec fn are_neighbors(wall: Wall, a: Path, b: Path) -> Bool {
 spec fn pass_close(wall: Wall, a: Opening, b: Opening) -> Bool {
   pattern = wall.patterns.get(a.tile) else return false
   a.tile == b.tile and are_beside(pattern.wiring, pattern.curves, a.number, b.number)
+}
+
+// Two bends in one cell are 0.414 apart, as the smallest tile's arcs are.
+spec fn bends_pass_close(wall: Wall, a: Opening, b: Opening) -> Bool {
+  any cell: (Int, Int) {
+    bends_through(wall, a, cell) and bends_through(wall, b, cell)
+  }
+}
+
+spec fn bends_through(wall: Wall, opening: Opening, cell: (Int, Int)) -> Bool {
+  opaque
+  exists(wall.layout, opening) and seams.bend_from(wall.layout, opening).cells().has(cell)
 }
 
 spec fn clockwise(wall: Wall, opening: Opening) -> Opening {
@@ -100,14 +114,37 @@ fn find_neighbors(wall: Wall, paths: [Path]) -> List<Set<Int>> {
       invariant are_tiles_noted(neighbors, wall, rims, tile)
       invariant are_noted(neighbors, rim, pairs, done)
 
-      (path, other) = (rim[a], rim[b])
-      if other == path { continue }
-      _ = neighbors[path].add(other)
-      _ = neighbors[other].add(path)
+      add_pair(edit neighbors, rim[a], rim[b])
+    }
+  }
+
+  for _, passing in paths_in_margin(wall, rims) {
+    for path in passing {
+      for other in passing { add_pair(edit neighbors, path, other) }
     }
   }
 
   neighbors
+}
+
+fn add_pair(edit neighbors: List<Set<Int>>, path: Int, other: Int) {
+  if other == path { return }
+  _ = neighbors[path].add(other)
+  _ = neighbors[other].add(path)
+}
+
+// Returns the paths that bend through each cell of the margin.
+fn paths_in_margin(wall: Wall, rims: [List<Int>]) -> Map<(Int, Int), List<Int>> {
+  var passing = Map<(Int, Int), List<Int>>()
+  for tile, rim in rims {
+    for number, path in rim {
+      for cell in seams.bend_from(wall.layout, Opening { tile, number }).cells() {
+        _ = passing.get_or_insert(cell, []).push_unique(path)
+      }
+    }
+  }
+
+  passing
 }
 
 spec fn are_mutual(neighbors: [Set<Int>]) -> Bool {

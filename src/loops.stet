@@ -15,12 +15,12 @@ pub spec fn reached(wall: Wall, start: Opening, steps: Int) -> Opening? {
   if steps <= 0 { start } else { wall.onward(try reached(wall, start, steps - 1)) }
 }
 
-// How long those pipes are.
+// How long those pipes are, each with any bend that follows it.
 pub spec fn distance(wall: Wall, start: Opening, steps: Int) -> Int {
   claim result >= 0
 
   if steps <= 0 { return 0 }
-  last = if reached(wall, start, steps - 1) is some(entry) { wall.span(entry) } else { 0 }
+  last = if reached(wall, start, steps - 1) is some(entry) { wall.stride(entry) } else { 0 }
   distance(wall, start, steps - 1) + last
 }
 

@@ -1,11 +1,11 @@
 // Follows the pipes from tile to tile.
 part proofs/paths
 
-import ./seams { Opening, exists, partner_of, partners_are_mutual }
+import ./seams { Opening, bend_length, exists, partner_of, partners_are_mutual }
 import ./wall { Wall, pipes_have_two_ends }
 
 // `entries` has the opening by which the path enters each of its tiles, in order. A path that isn't
-// a loop runs from the wall's border to its border.
+// a loop runs from the wall's border to its border. `length` includes its bends.
 pub data Path { entries: List<Opening>, is_loop: Bool, length: Int }
 
 // The path enters or leaves a tile by this opening.
@@ -13,7 +13,8 @@ pub spec fn Path.has(self, wall: Wall, opening: Opening) -> Bool {
   @entries.has(opening) or @entries.has(wall.far_end(opening))
 }
 
-// Each pipe goes on through a seam into the next, and none comes twice, in either direction.
+// Each pipe goes on through a seam or a bend into the next, and none comes twice, in either
+// direction.
 pub spec fn is_chain(wall: Wall, entries: [Opening]) -> Bool {
   entries.size > 0
     and (every entry in entries { exists(wall.layout, entry) })
@@ -25,11 +26,22 @@ pub spec fn is_chain(wall: Wall, entries: [Opening]) -> Bool {
     }
 }
 
+// A path from the border may come to its first tile by a bend. In a loop, that's the last one.
+pub spec fn length_of(wall: Wall, entries: [Opening], is_loop: Bool) -> Int {
+  lead = if not is_loop and entries.first() is some(first) {
+    bend_length(wall.layout, first)
+  } else {
+    0
+  }
+
+  lead + entries.sum(entry => wall.stride(entry))
+}
+
 // It's a chain that closes, or else has both of its ends on the border.
 pub spec fn is_whole(wall: Wall, path: Path) -> Bool {
   opaque
   is_chain(wall, path.entries)
-    and path.length == path.entries.sum(entry => wall.span(entry))
+    and path.length == length_of(wall, path.entries, path.is_loop)
     and if path.is_loop {
       wall.onward(path.entries[path.entries.size - 1]) == path.entries[0]
     } else {
@@ -148,17 +160,22 @@ fn bit_of(opening: Opening) -> u32 { u32(1) << opening.number }
 fn follow(wall: Wall, start: Opening) -> Path {
   proved require exists(wall.layout, start)
   claim is_chain(wall, result.entries) and result.entries[0] == start
-  claim result.length == result.entries.sum(entry => wall.span(entry))
+  claim result.length == length_of(wall, result.entries, result.is_loop)
   claim wall.onward(result.entries[result.entries.size - 1])
     == if result.is_loop { some(start) } else { none }
 
   var entries: List<Opening> = [start], entry = start, length = 0
   loop {
     invariant is_chain(wall, entries) and entries[0] == start and entries[entries.size - 1] == entry
-    invariant length + wall.span(entry) == entries.sum(each => wall.span(each))
+    invariant length + wall.stride(entry) == entries.sum(each => wall.stride(each))
 
-    length += wall.length(entry)
-    entry = wall.next(entry) else return Path { entries, is_loop: false, length }
+    step = wall.step(entry)
+    length += step.length
+    entry = step.next else {
+      lead = seams.bend_from(wall.layout, start)
+      return Path { entries, is_loop: false, length: lead.length() + length }
+    }
+
     if entry == start { return Path { entries, is_loop: true, length } }
     proof goes_on(wall, entries, entry)
     entries.push(entry)

@@ -9,6 +9,13 @@ pub table Side | inward_x: Int | inward_y: Int {
   left         | 1             | 0
 }
 
+pub table opposite(side: Side) -> Side {
+  :top    => :bottom
+  :right  => :left
+  :bottom => :top
+  :left   => :right
+}
+
 // A place in half cells, so that the middle of a cell's edge has whole coordinates.
 pub data Spot { x: Int, y: Int }
 

@@ -1,5 +1,7 @@
 // Walls for the other tests, and a slow model of the paths on them.
+import arrays
 import graph
+import math { pi }
 import random { Rng }
 import ./layout
 import ./pattern { Catalog, Pattern }
@@ -8,13 +10,24 @@ import ./wiring { TileSize }
 
 pub type Side = Int where 1 <= it <= 26
 
-pub data Sample { width: Side, height: Side, seed: u16 }
+pub data Sample { width: Side, height: Side, seed: u16, has_holes: Bool }
 
-// Has a few busy cells, so that tiles of every size meet.
+// Has a few busy cells, so that tiles of every size meet. A hole is a clear cell and its margin.
 pub fn Sample.wall(self, edit catalog: Catalog) -> Wall {
-  var rng = random.new(@seed), limits = Map<(Int, Int), TileSize>()
+  var rng = random.new(@seed), limits = Map<(Int, Int), TileSize>(), holes = List<(Int, Int)>()
   for _ in 0..rng.below(40) { limits[(rng.below(@width), rng.below(@height))] = 1 }
-  Wall(layout.divide(@width, @height, (x, y) => limits.get((x, y)) else 8), edit catalog, edit rng)
+  if @has_holes {
+    for _ in 0..=rng.below(1 + @width * @height / 12) {
+      holes.push((rng.below(@width), rng.below(@height)))
+    }
+  }
+
+  tiling = layout.divide(@width, @height, (x, y) => {
+    if holes.any(((a, b)) => (a - x).abs() <= 1 and (b - y).abs() <= 1) { return none }
+    some(limits.get((x, y)) else 8)
+  })
+
+  Wall(tiling, edit catalog, edit rng)
 }
 
 // Rewires a starter a few times. Unlike a wall, it has no liking for gentle bends.
@@ -29,13 +42,15 @@ pub fn any_pattern(size: TileSize, edit catalog: Catalog, edit rng: Rng) -> Froz
   chosen
 }
 
-// Draws a wall of the smallest tiles. A '/' has its arcs around the top left and bottom right.
+// Draws a wall of the smallest tiles. A '/' has its arcs around the top left and bottom right, and
+// a '.' is a bare cell.
 pub fn drawn(rows: [Str]) -> Wall {
   var catalog = Catalog.new(), rng = random.new(0)
   width = layout.WallSize.of(rows[0].size) else panic("a row has tiles")
   height = layout.WallSize.of(rows.size) else panic("there are rows")
-  var wall = Wall(layout.divide(width, height, (_, _) => 1), edit catalog, edit rng)
-  for tile, mark in rows.join("").bytes {
+  tiling = layout.divide(width, height, (x, y) => if rows[y][x] == '.' { none } else { 1 })
+  var wall = Wall(tiling, edit catalog, edit rng)
+  for tile, mark in rows.join("").replace(".", "").bytes {
     wanted = wiring.corner_fans(1, if mark == '/' { 1 } else { 0 })
     if wall.patterns[tile].wiring != wanted {
       wall.replace(tile, catalog.turns(wall.patterns[tile].wiring)[0])
@@ -45,31 +60,67 @@ pub fn drawn(rows: [Str]) -> Wall {
   wall
 }
 
-// Returns whether each path is closed, and its length, sorted. It joins pipes whose drawn ends are
-// in the same place, and knows nothing of seams.
-pub fn model_paths(wall: Wall) -> List<(Bool, Int)> {
-  var joined = graph.UnionFind.new(), pipe_at = Map<(Int, Int), Size>()
-  var lengths = List<Int>(), joints = List<Size>()
+// The ends are in thousandths of a cell.
+pub data Pipe { ends: [(Int, Int); 2], length: Int }
+
+// Returns the quarter circles in the margin. There's one in each bare cell around each even corner
+// that a tile touches.
+pub fn model_quarters(wall: Wall) -> List<Pipe> {
+  var quarters = List<Pipe>()
+  (width, height) = (wall.layout.width, wall.layout.height)
+  for y in 0..=height {
+    for x in y % 2..=width by 2 {
+      cells = [(x - 1, y - 1), (x, y - 1), (x - 1, y), (x, y)].filter(
+        ((a, b)) => 0 <= a < width and 0 <= b < height
+      )
+      bare = cells.filter(((a, b)) => not wall.layout.squares.any(square => square.covers(a, b)))
+      if bare.size == cells.size { continue }
+      for (a, b) in bare {
+        ends = [(1000 * a + 500, 1000 * y), (1000 * x, 1000 * b + 500)]
+        quarters.push(Pipe { ends, length: pattern.to_units(pi / 4.0) })
+      }
+    }
+  }
+
+  quarters
+}
+
+fn pipes_in_tiles(wall: Wall) -> List<Pipe> {
+  var pipes = List<Pipe>()
   for tile, square in wall.layout.squares {
     for opening, partner in wall.patterns[tile].wiring.partners {
       if partner < opening { continue }
-      pipe = lengths.size
       curve = wall.patterns[tile].curves[opening]
-      lengths.push(pattern.to_units(curve.length()))
-      for end in [curve.pieces[0].start, curve.pieces[curve.pieces.size - 1].end] {
-        place = (pattern.to_units(end.x + F64(square.x)), pattern.to_units(end.y + F64(square.y)))
-        other = pipe_at.get_or_insert(place, pipe)
-        if other != pipe {
-          _ = joined.union(pipe, other)
-          joints.push(pipe)
-        }
+      ends = arrays.map(
+        [curve.pieces[0].start, curve.pieces[curve.pieces.size - 1].end],
+        end => (pattern.to_units(end.x + F64(square.x)), pattern.to_units(end.y + F64(square.y))),
+      )
+
+      pipes.push(Pipe { ends, length: pattern.to_units(curve.length()) })
+    }
+  }
+
+  pipes
+}
+
+// Returns whether each path is closed, and its length, sorted. It joins pipes whose drawn ends are
+// in the same place, and knows nothing of seams, or of following a bend.
+pub fn model_paths(wall: Wall) -> List<(Bool, Int)> {
+  pipes = pipes_in_tiles(wall) + model_quarters(wall)
+  var joined = graph.UnionFind.new(), pipe_at = Map<(Int, Int), Size>(), joints = List<Size>()
+  for pipe in 0..pipes.size {
+    for place in pipes[pipe].ends {
+      other = pipe_at.get_or_insert(place, pipe)
+      if other != pipe {
+        _ = joined.union(pipe, other)
+        joints.push(pipe)
       }
     }
   }
 
   var loose_ends = Map<Size, Int>(), totals = Map<Size, Int>()
-  for pipe, length in lengths {
-    totals.get_or_insert(joined.find(pipe), 0) += length
+  for pipe in 0..pipes.size {
+    totals.get_or_insert(joined.find(pipe), 0) += pipes[pipe].length
     loose_ends.get_or_insert(joined.find(pipe), 0) += 2
   }
 

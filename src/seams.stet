@@ -1,5 +1,7 @@
 // How the openings of neighboring tiles meet. Openings are a cell apart on tiles of every size, so
-// a large tile's side lines up with those of the small tiles along it.
+// a large tile's side lines up with those of the small tiles along it. An opening that faces the
+// margin meets whatever its bend leads to.
+import ./bends { Bend, Crossing }
 import ./layout { Layout, Square }
 import ./rim { Side, Spot, side_of, spot_of }
 
@@ -20,32 +22,52 @@ pub fn spot_on_wall(layout: Layout, opening: Opening) -> Spot {
   Spot { x: 2 * square.x + spot.x, y: 2 * square.y + spot.y }
 }
 
-fn is_on_border(layout: Layout, spot: Spot) -> Bool {
+spec fn is_on_border(layout: Layout, spot: Spot) -> Bool {
   spot.x == 0 or spot.y == 0 or spot.x == 2 * layout.width or spot.y == 2 * layout.height
 }
 
-// Returns the opening that this one meets, or none at the wall's border.
+fn crossing_at(layout: Layout, opening: Opening) -> Crossing {
+  require exists(layout, opening)
+
+  // Half a cell inward from the opening is the middle of its cell.
+  spot = spot_on_wall(layout, opening)
+  side = side_of(layout.squares[opening.tile].size, opening.number)
+  Crossing { x: (spot.x + side.inward_x) / 2, y: (spot.y + side.inward_y) / 2, side }
+}
+
+// The bend of a pipe that leaves its tile by this opening. It has no quarters unless that faces the
+// margin.
+pub fn bend_from(layout: Layout, opening: Opening) -> Bend {
+  require exists(layout, opening)
+
+  bends.follow(layout, crossing_at(layout, opening))
+}
+
+// Returns the opening that a bend comes to, or none at the wall's border.
+pub fn opening_after(layout: Layout, bend: Bend) -> Opening? {
+  (x, y) = bend.end.next_cell()
+  tile = try layout.tile_at(x, y)
+  Opening { tile, number: number_facing(layout.squares[tile], bend.end.side, x, y) }
+}
+
+// Returns the opening that this one meets, across a seam or around a bend, or none if its pipe runs
+// off the wall.
 pub fn across(layout: Layout, opening: Opening) -> Opening? {
   require exists(layout, opening)
-  claim (result is none) == is_on_border(layout, spot_on_wall(layout, opening))
+  spec bend = bend_from(layout, opening)
+  claim (result is none) == is_on_border(layout, bend.end.spot())
   claim if result is some(partner) {
     exists(layout, partner)
-      and partner.tile != opening.tile
-      and spot_on_wall(layout, partner) == spot_on_wall(layout, opening)
+      and partner != opening
+      and spot_on_wall(layout, partner) == bend.end.spot()
   }
 
-  spot = spot_on_wall(layout, opening)
-  if is_on_border(layout, spot) { return none }
+  // With no bend, it's another tile's opening in the same place.
+  claim if bend.quarters == 0 and result is some(partner) {
+    partner.tile != opening.tile and spot_on_wall(layout, partner) == spot_on_wall(layout, opening)
+  }
 
-  // Half a cell outward from the opening is the middle of the neighbor's cell.
-  side = side_of(layout.squares[opening.tile].size, opening.number)
-  x = (spot.x - side.inward_x) / 2
-  y = (spot.y - side.inward_y) / 2
-  tile = layout.tile_at(x, y) else panic("no map leaves a cell bare yet")
-
-  // The neighbor can't reach back over the seam, so its cell is on its rim.
-  prove layout.tile_at(x + side.inward_x, y + side.inward_y) == opening.tile
-  Opening { tile, number: number_facing(layout.squares[tile], side, x, y) }
+  opening_after(layout, bend_from(layout, opening))
 }
 
 // What `across` returns, as a value for claims. An opening that doesn't exist has no partner.
@@ -54,12 +76,22 @@ pub spec fn partner_of(layout: Layout, opening: Opening) -> Opening? {
   if exists(layout, opening) { across(layout, opening) } else { none }
 }
 
+// The length of the opening's bend, as a value for claims.
+pub spec fn bend_length(layout: Layout, opening: Opening) -> Int {
+  opaque
+
+  claim result >= 0
+
+  if exists(layout, opening) { bend_from(layout, opening).length() } else { 0 }
+}
+
 pub proof fn partners_are_mutual(layout: Layout, opening: Opening) {
   claim if partner_of(layout, opening) is some(partner) {
     exists(layout, opening)
       and exists(layout, partner)
-      and partner.tile != opening.tile
+      and partner != opening
       and partner_of(layout, partner) == opening
+      and bend_length(layout, partner) == bend_length(layout, opening)
   }
 }
 

@@ -13,8 +13,8 @@ pub data Stroke {
   is_closed: Bool,
 }
 
-// In cells.
-pub data Arc { radius: F64, length: F64 }
+// `radius` and `length` are in cells.
+pub data Arc { radius: F64, length: F64, middle: Point }
 
 pub const spacing = 40.0
 
@@ -71,7 +71,9 @@ fn add_arc(edit points: List<Point>, radius: F64, sweep: F64, end: Point) -> Arc
   }
 
   points.push(end)
-  Arc { radius: radius / 1000.0, length: angle * radius / 1000.0 }
+  halfway = from + sign * angle / 2.0
+  middle = center + vec2(halfway.cos(), halfway.sin()) * radius
+  Arc { radius: radius / 1000.0, length: angle * radius / 1000.0, middle }
 }
 
 // In cells. Measuring an arc by its points makes it shorter by less than a part in a thousand.

@@ -1,10 +1,13 @@
 // Writes the picture. Only numbers and this file's own constants go in, so nothing needs escaping.
+import ./bends { Bend }
 import ./coloring { ColorCount, are_neighbors }
 import ./curve { Point }
 import ./layout { Square }
 import ./paths { Path, is_tracing }
 import ./pattern { to_units, units_per_cell }
+import ./rim { Spot }
 import ./wall { Wall }
+import ./seams
 
 pub const paint_count: ColorCount = 8
 
@@ -62,6 +65,14 @@ fn choose_paints(wall: Wall, paths: [Path], palette: Palette) -> List<Str> {
 
 fn outline(wall: Wall, path: Path) -> Text {
   var commands = ""
+
+  // A path from the border may come to its first tile by a bend.
+  if not path.is_loop {
+    lead = seams.bend_from(wall.layout, path.entries[0]).reversed()
+    commands.add("M{place_of_spot(lead.start.spot())}")
+    add_bend(edit commands, lead)
+  }
+
   for entry in path.entries {
     square = wall.layout.squares[entry.tile]
     for piece in wall.patterns[entry.tile].curves[entry.number].pieces {
@@ -74,11 +85,26 @@ fn outline(wall: Wall, path: Path) -> Text {
         commands.add(" L{place(square, piece.end)}")
       }
     }
+
+    add_bend(edit commands, seams.bend_from(wall.layout, wall.exit(entry)))
   }
 
   if path.is_loop { commands.add(" Z") }
   commands
 }
+
+const half_cell = units_per_cell / 2
+
+// Writes an arc for each quarter circle.
+fn add_bend(edit commands: Text, bend: Bend) {
+  for quarters in 1..=bend.quarters {
+    sweep = if bend.is_clockwise() { 1 } else { 0 }
+    end = bend.start.after(quarters).spot()
+    commands.add(" A{half_cell},{half_cell},0,0,{sweep},{place_of_spot(end)}")
+  }
+}
+
+fn place_of_spot(spot: Spot) -> Text { "{spot.x * half_cell},{spot.y * half_cell}" }
 
 fn place(square: Square, point: Point) -> Text {
   "{square.x * units_per_cell + to_units(point.x)},{square.y * units_per_cell + to_units(point.y)}"

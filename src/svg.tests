@@ -1,7 +1,8 @@
 // These tests read the SVG back and measure it, without the geometry that drew it.
 import random
+import vectors { vec2 }
 import ./pattern { Catalog }
-import ./samples { Sample }
+import ./samples { Pipe, Sample }
 import ./strokes { Stroke, attribute, read_strokes, spacing }
 import ./absorb
 
@@ -63,6 +64,27 @@ fn find_clash(strokes: [Stroke]) -> Point? {
   none
 }
 
+// A tile has an end for each cell's side that's on the border, and a bend may bring one there too.
+fn ends_on_border(wall: Wall) -> Int {
+  (width, height) = (wall.layout.width, wall.layout.height)
+  of_tiles = wall.layout.squares.sum(square => {
+    Square { x, y, size } = square
+    size * [x == 0, y == 0, x + size == width, y + size == height].count(touches => touches)
+  })
+
+  of_tiles + samples.model_quarters(wall).sum(
+    quarter => quarter.ends.count(
+      ((x, y)) => x == 0 or y == 0 or x == 1000 * width or y == 1000 * height
+    )
+  )
+}
+
+// Its first end is level with its corner, and its second is above or below that.
+fn middle_of(quarter: Pipe) -> Point {
+  [(x, corner_y), (corner_x, y)] = quarter.ends
+  vec2(F64(corner_x), F64(corner_y)).mix(vec2(F64(x), F64(y)), 0.5.sqrt())
+}
+
 fn expect_sound_picture(wall: Wall) {
   svg = render(wall, paths.trace(wall), :night)
   strokes = read_strokes(svg)
@@ -80,8 +102,18 @@ fn expect_sound_picture(wall: Wall) {
   }
 
   // Every opening on the border is used, and no path is left out.
-  expect strokes.count(stroke => not stroke.is_closed) == wall.layout.width + wall.layout.height
+  expect 2 * strokes.count(stroke => not stroke.is_closed) == ends_on_border(wall)
   expect strokes.size == samples.model_paths(wall).size
+
+  // The margin has just the quarter circles that it should, each around its own corner.
+  in_margin = strokes.flat_map(stroke => stroke.arcs).filter(arc => {
+    (x, y) = bucket_of(arc.middle, 1000.0)
+    not wall.layout.is_tiled(x, y)
+  })
+
+  expect in_margin.all(arc => arc.radius == 0.5)
+  expect in_margin.map(arc => bucket_of(arc.middle, 100.0)).sorted()
+    == samples.model_quarters(wall).map(quarter => bucket_of(middle_of(quarter), 100.0)).sorted()
 }
 
 test "a picture of one tile" {
@@ -96,6 +128,16 @@ test "a picture of one tile" {
     </svg>
 
     """
+}
+
+test "a path is one stroke with its bends, even those that take it to the border" {
+  wall = samples.drawn(["./"])
+  strokes =
+    render(wall, paths.trace(wall), :plaster).lines().filter(line => line.starts_with("<path"))
+  expect strokes.map(line => attribute(line, "d")) == [
+    "M1500,0 A500,500,0,0,1,1000,500 A500,500,0,0,0,500,1000",
+    "M2000,500 A500,500,0,0,0,1500,1000",
+  ]
 }
 
 test "drawn pipes never touch, and only end at the border" (sample: Sample) {

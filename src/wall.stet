@@ -2,7 +2,7 @@
 import random { Rng }
 import ./layout { Layout }
 import ./pattern { Catalog, Pattern }
-import ./seams { Opening, exists, partner_of }
+import ./seams { Opening, bend_length, exists, partner_of }
 import ./wiring { TileSize, tile_sizes }
 
 pub type Wall { pub readonly layout: Layout, pub readonly patterns: List<Frozen<Pattern>> }
@@ -63,21 +63,21 @@ pub fn Wall.exit(self, entry: Opening) -> Opening {
   Opening { tile: entry.tile, number: @patterns[entry.tile].wiring.partners[entry.number] }
 }
 
-// Returns where that pipe enters the next tile, or none if it runs off the wall.
-pub fn Wall.next(self, entry: Opening) -> Opening? {
-  claim result == @onward(entry)
+// `length` is in the units of pattern.stet. `next` is none if the pipe runs off the wall.
+pub data Step { length: Int, next: Opening? }
 
-  seams.across(@layout, @exit(entry))
+// Follows that pipe through its tile and any bend beyond, to where it enters a tile again.
+pub fn Wall.step(self, entry: Opening) -> Step {
+  claim result.length == @stride(entry) and result.next == @onward(entry)
+
+  bend = seams.bend_from(@layout, @exit(entry))
+  Step {
+    length: @patterns[entry.tile].lengths[entry.number] + bend.length(),
+    next: seams.opening_after(@layout, bend),
+  }
 }
 
-// The length of that pipe within its tile, in the units of pattern.stet.
-pub fn Wall.length(self, entry: Opening) -> Int {
-  claim result == @span(entry)
-
-  @patterns[entry.tile].lengths[entry.number]
-}
-
-// Claims use these three in place of the three above, since they have a value for any opening.
+// Claims use these in place of the two above, since they have a value for any opening.
 
 pub spec fn Wall.far_end(self, entry: Opening) -> Opening {
   opaque
@@ -87,6 +87,11 @@ pub spec fn Wall.far_end(self, entry: Opening) -> Opening {
 
 pub spec fn Wall.onward(self, entry: Opening) -> Opening? { partner_of(@layout, @far_end(entry)) }
 
+pub spec fn Wall.stride(self, entry: Opening) -> Int {
+  @span(entry) + bend_length(@layout, @far_end(entry))
+}
+
+// The length of the pipe within its tile.
 pub spec fn Wall.span(self, entry: Opening) -> Int {
   opaque
 

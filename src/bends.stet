@@ -1,0 +1,90 @@
+// How a pipe that leaves a tile for the margin turns back. It circles a corner of the cell that it
+// left, by a quarter in each bare cell. Only corners whose x plus y is even are circled, and each
+// side of a cell has one of those, so a bend is the same from either end.
+import ./layout { Layout }
+import ./rim { Side, Spot, opposite }
+
+// A quarter circle with a radius of half a cell, in the units of pattern.stet.
+pub const quarter_length = 785
+
+// One of a corner's four cells has the tile that the pipe left.
+pub type Quarters = Int where 0 <= it <= 3
+
+// A pipe on its way out of the cell (x, y), through the middle of one side.
+pub data Crossing { x: Int, y: Int, side: Side }
+
+pub fn Crossing.next_cell(self) -> (Int, Int) { (@x - @side.inward_x, @y - @side.inward_y) }
+
+// Measured from the wall's top left corner.
+pub fn Crossing.spot(self) -> Spot {
+  Spot { x: 2 * @x + 1 - @side.inward_x, y: 2 * @y + 1 - @side.inward_y }
+}
+
+// An even cell's even corners are its top left and bottom right, and an odd one's are the others.
+table side_after(side: Side, is_even_cell: Bool) -> Side {
+  :top    | true  => :right
+  :right  | true  => :top
+  :bottom | true  => :left
+  :left   | true  => :bottom
+  :top    | false => :left
+  :right  | false => :bottom
+  :bottom | false => :right
+  :left   | false => :top
+}
+
+// Returns how the pipe leaves the next cell, after a quarter circle in it.
+pub fn Crossing.turned(self) -> Crossing {
+  (x, y) = @next_cell()
+  Crossing { x, y, side: side_after(@side, (x + y) % 2 == 0) }
+}
+
+// Returns where the pipe is after so many quarter circles.
+pub fn Crossing.after(self, quarters: Quarters) -> Crossing {
+  match quarters {
+    0 => self
+    1 => @turned()
+    2 => @turned().turned()
+    else => @turned().turned().turned()
+  }
+}
+
+pub fn Crossing.reversed(self) -> Crossing {
+  (x, y) = @next_cell()
+  Crossing { x, y, side: opposite(@side) }
+}
+
+// Only margin is bare beside a tile's corner, since a clear cell touches no tile.
+fn enters_margin(layout: Layout, crossing: Crossing) -> Bool {
+  (x, y) = crossing.next_cell()
+  layout.has_cell(x, y) and not layout.is_tiled(x, y)
+}
+
+// `end` leads into a tile, or off the wall. With no quarters, it's the same as `start`.
+pub data Bend { start: Crossing, quarters: Quarters, end: Crossing }
+
+// Follows a pipe out of a tile, and through any margin that's there.
+pub fn follow(layout: Layout, start: Crossing) -> Bend {
+  var end = start
+  for quarters in 0..3 {
+    if not enters_margin(layout, end) { return Bend { start, quarters, end } }
+    end = end.turned()
+  }
+
+  Bend { start, quarters: 3, end }
+}
+
+pub fn Bend.length(self) -> Int { @quarters * quarter_length }
+
+// The cells of the margin that it passes through.
+pub fn Bend.cells(self) -> List<(Int, Int)> {
+  List.filled_by(@quarters, quarters => @start.after(quarters).next_cell())
+}
+
+pub fn Bend.reversed(self) -> Bend {
+  Bend { start: @end.reversed(), quarters: @quarters, end: @start.reversed() }
+}
+
+pub fn Bend.is_clockwise(self) -> Bool {
+  (before, after) = (@start.side, @start.turned().side)
+  before.inward_x * after.inward_y > before.inward_y * after.inward_x
+}
