@@ -3,6 +3,7 @@ import cli
 import io
 import system
 import ./change { MinLoop }
+import ./clearing { Rectangle }
 import ./layout { WallSize }
 import ./mural { Design, Mural }
 import ./sketch { Sketch }
@@ -14,7 +15,8 @@ const max_cells = 1_000_000
 
 // Draws a wall of winding pipes that never cross, as SVG. A map is rows of digits, from 0 or '.'
 // for calm to 9 or '#' for busy, and is stretched over the wall. The wall may have at most
-// 1,000,000 cells, counted as width times height.
+// 1,000,000 cells, counted as width times height. Pipes turn back in a margin of one cell around
+// whatever is kept clear.
 data Options {
   map: cli.FileOrDash?,       // the map, or - for standard input. Without one, it draws a river
   out: cli.File?,             // save the picture here, and don't print it
@@ -23,9 +25,12 @@ data Options {
   min_loop: MinLoop = 16,     // absorb loops that are shorter than this many of the smallest tiles
   seed: Int = 1,              // each seed gives another picture
   palette: Palette = :night,  // the colors
+  clear: List<Rectangle>,     // keep clear W by H cells, X from the left and Y from the top
 }
 
-Options is cli.Cli { map as "MAP", out as "-o --out", palette as "--palette" }
+Options is cli.Cli {
+  map as "MAP", out as "-o --out", palette as "--palette", clear as "--clear X,Y,W,H"
+}
 
 fn read_sketch(map: cli.FileOrDash?) -> Sketch {
   source = map else return sketch.parse(default_map)
@@ -52,7 +57,9 @@ fn summary(mural: Mural) -> Text {
 
   turns = tally.turns.with_noun("turn", "turns")
   rewirings = tally.rewirings.with_noun("rewiring", "rewirings")
-  "{parts.join(", ")} found, {tally.left.with_commas()} left after {turns} and {rewirings}"
+  line = "{parts.join(", ")} found, {tally.left.with_commas()} left after {turns} and {rewirings}"
+  if mural.clear_cells == 0 { return line }
+  "{line}; {mural.clear_cells.with_noun("cell", "cells")} kept clear"
 }
 
 fn report(exit_code: u8, message: Str) -> u8 {
@@ -78,21 +85,37 @@ fn run(options: Options) -> u8 {
   claim never uses Stdin except [read_sketch]
   claim never uses Stdout except [io.save_or_print]
 
-  // Any other wall is drawn, at its full size, unless something's wrong with the map or --out.
+  // Any other wall is drawn, at its full size, unless something's wrong with --clear, the map
+  // or --out.
   claim if options.width * options.height <= 1_000_000 {
     mural.paint called
+      or not options.clear.all(rectangle => rectangle.fits(options.width, options.height))
       or read_sketch failed
       or would_overwrite_map failed
       or would_overwrite_map returned true
   }
 
   claim before mural.paint(_, design) {
-    design.width == options.width and design.height == options.height
+    design.width == options.width
+      and design.height == options.height
+      and design.clear == options.clear
+  }
+
+  // A rectangle that sticks out, or a wall with no room for a tile, leaves the picture alone too.
+  claim if mural.paint failed
+      or not options.clear.all(rectangle => rectangle.fits(options.width, options.height)) {
+    result == 2 and io.save_or_print never called
   }
 
   if options.width * options.height > max_cells {
     wall = "a wall of {options.width.with_commas()} by {options.height.with_commas()} cells"
     return report(2, "{wall} is too large; it may have {max_cells.with_commas()} in all")
+  }
+
+  for rectangle in options.clear {
+    if not rectangle.fits(options.width, options.height) {
+      return report(2, "--clear {rectangle} doesn't fit on the wall")
+    }
   }
 
   map = read_sketch(options.map) catch e {
@@ -111,9 +134,13 @@ fn run(options: Options) -> u8 {
     min_loop: options.min_loop,
     seed: options.seed,
     palette: options.palette,
+    clear: options.clear,
   }
 
-  picture = mural.paint(map, design)
+  picture = mural.paint(map, design) catch mural.NoRoom(_) {
+    return report(2, "no room is left for a tile")
+  }
+
   io.save_or_print(options.out?.path(), add => add(picture.svg)) catch e {
     return report(3, "the picture wasn't written: {e}")
   }

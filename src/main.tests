@@ -85,15 +85,28 @@ fn expect_summary_of(picture: Mural, line: Str) {
     ("left", left),
     ("turn", turns),
     ("rewiring", rewirings),
+    ("cell", picture.clear_cells),
   ] {
+    if name == "cell" and count == 0 {
+      expect not line.contains("clear")
+      continue
+    }
+
     number = line.cut_text(" {name}").0.words().last() else panic("no number is before {name}")
     expect number.replace(",", "").to_int() == count
   }
 }
 
-test "each number in the summary is the one that its words name" (counts: [u32; 6]) {
+test "each number in the summary is the one that its words name" (counts: [u32; 7]) {
   undersized = Tally { found: counts[0], left: counts[1], turns: counts[2], rewirings: counts[3] }
-  picture = Mural { svg: "", tiles: counts[4], paths: counts[5], undersized }
+  picture = Mural {
+    svg: "",
+    tiles: counts[4],
+    paths: counts[5],
+    undersized,
+    clear_cells: counts[6],
+  }
+
   expect_summary_of(picture, summary(picture))
 }
 
@@ -253,6 +266,76 @@ test "a side that's out of range is a wrong option, however large the wall would
 test "the help gives the limit on a wall's size" with scenarios {
   with_tool(() => {
     expect run_command("--help").stdout.contains("{max_cells.with_commas()} cells")
+  })
+}
+
+test "tiles keep out of a door and a vent, and out of their margins" with scenarios {
+  with_tool(() => {
+    door = run_command("- --width 24 --height 16 --clear 9,9,6,7 -o door.svg", input: ".\n")
+    expect door.exit_code == 0 and door.stdout == ""
+    expect door.stderr.starts_with("winding-tiles: 5 tiles,")
+    expect door.stderr.ends_with("; 42 cells kept clear\n")
+
+    vent = run_command("- --width 16 --height 16 --clear 3,3,2,2 -o vent.svg", input: ".\n")
+    expect vent.exit_code == 0 and vent.stderr.starts_with("winding-tiles: 15 tiles,")
+  })
+}
+
+test "a cell that's kept clear twice counts once" with scenarios {
+  with_tool(() => {
+    result = run_command("calm --width 3 --height 1 --clear 2,0,1,1 --clear 2,0,1,1")
+    expect result.stderr.starts_with("winding-tiles: 1 tile,")
+    expect result.stderr.ends_with(" rewirings; 1 cell kept clear\n")
+  })
+}
+
+test "a --clear that isn't four whole numbers in range is a wrong option" with scenarios {
+  with_tool(() => {
+    for text in [
+      "", "1,2,3", "1,2,3,4,5", "1,2,3,4,", "1,,3,4", "a,2,3,4", "1,2,3.5,4", "-1,2,3,4",
+      "1,-2,3,4", "1,2,0,4", "1,2,3,0", "1,2,3,9223372036854775808",
+    ] {
+      expect run_command("calm --clear={text} --width 20834 -o old.svg")
+        == failure(2, "--clear {Rectangle.misfit} (see --help)")
+    }
+
+    expect read_file("old.svg") == "old"
+  })
+}
+
+test "the first rectangle that sticks out is reported, before the map is read" with scenarios {
+  with_tool(() => {
+    huge = Int.max_value()
+    for text in [
+      "70,40,11,8",
+      "70,40,10,9",
+      "80,0,1,1",
+      "0,48,1,1",
+      "{huge},{huge},{huge},{huge}",
+    ] {
+      expect run_command("typo --clear 70,40,10,8 --clear {text} --clear 0,0,99,1 -o old.svg")
+        == failure(2, "--clear {text} doesn't fit on the wall")
+    }
+
+    expect read_file("old.svg") == "old"
+  })
+}
+
+test "a wall that's all clear or margin is refused" with scenarios {
+  with_tool(() => {
+    for arguments in ["--width 3 --height 3 --clear 1,1,1,1", "--clear 0,0,80,48 -o old.svg"] {
+      expect run_command("- {arguments}", input: ".\n") == failure(2, "no room is left for a tile")
+    }
+
+    expect read_file("old.svg") == "old"
+  })
+}
+
+test "a wall that's too large is reported as that, whatever is kept clear" with scenarios {
+  with_tool(() => {
+    for text in ["0,0,101,5000", "0,0,101,9901", "0,0,102,1"] {
+      expect run_command("--width 101 --height 9901 --clear {text}") == too_large("101 by 9,901")
+    }
   })
 }
 

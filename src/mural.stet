@@ -2,6 +2,7 @@
 import random
 import ./absorb { Tally }
 import ./change { MinLoop }
+import ./clearing { Clearing, Rectangle }
 import ./layout { WallSize, is_largest }
 import ./loops { undersized_count }
 import ./pattern { Catalog }
@@ -16,11 +17,17 @@ pub data Design {
   min_loop: MinLoop,
   seed: Int,
   palette: Palette,
+  clear: List<Rectangle> = [],
 }
 
-pub data Mural { svg: Text, tiles: Int, paths: Int, undersized: Tally }
+pub data Mural { svg: Text, tiles: Int, paths: Int, undersized: Tally, clear_cells: Int }
+
+// Every cell is clear or margin.
+pub data NoRoom {}
 
 pub fn paint(sketch: Sketch, design: Design) -> Mural uses nothing {
+  require design.clear.all(rectangle => rectangle.fits(design.width, design.height))
+
   // The wall that's drawn is of the size that was asked for, and its tiles follow the map.
   claim before svg.render(drawn, _, _) {
     drawn.layout.width == design.width and drawn.layout.height == design.height
@@ -38,8 +45,10 @@ pub fn paint(sketch: Sketch, design: Design) -> Mural uses nothing {
   }
 
   // The loops that are said to be left are those of the wall in the picture.
-  claim any svg.render(drawn, _, _) returned picture {
-    picture == result.svg and result.undersized.left == undersized_count(drawn, design.min_loop)
+  claim if succeeds {
+    any svg.render(drawn, _, _) returned picture {
+      picture == result.svg and result.undersized.left == undersized_count(drawn, design.min_loop)
+    }
   }
 
   // Only `absorb` changes a tile, and it does so for the size of loop that was asked for.
@@ -48,7 +57,13 @@ pub fn paint(sketch: Sketch, design: Design) -> Mural uses nothing {
 
   (width, height) = (design.width, design.height)
   var catalog = Catalog.new(), rng = random.new(design.seed)
-  tiling = layout.divide(width, height, (x, y) => sketch.largest_at(width, height, x, y))
+  kept = Clearing(width, height, design.clear)
+  tiling = layout.divide(width, height, (x, y) => {
+    if kept.has_room_at(x, y) { sketch.largest_at(width, height, x, y) } else { none }
+  })
+
+  if tiling.squares.is_empty() { fail NoRoom {} }
+
   var wall = Wall(tiling, edit catalog, edit rng)
   undersized = absorb.absorb(edit wall, design.min_loop, edit catalog, edit rng)
   traced = paths.trace(wall)
@@ -57,5 +72,6 @@ pub fn paint(sketch: Sketch, design: Design) -> Mural uses nothing {
     tiles: wall.patterns.size,
     paths: traced.size,
     undersized,
+    clear_cells: kept.count(),
   }
 }

@@ -1,0 +1,64 @@
+// The cells that are kept clear, and the margin around them.
+import ./layout { WallSize }
+
+type Offset = Int where it >= 0
+type Extent = Int where it >= 1
+
+// In cells. `x` and `y` are those of its top left one.
+pub data Rectangle { x: Offset, y: Offset, width: Extent, height: Extent }
+
+pub Rectangle is Shown {
+  fn text(self) -> Text { "{@x},{@y},{@width},{@height}" }
+}
+
+pub Rectangle is FromText {
+  misfit = "must be four whole numbers X,Y,W,H, with X and Y at least 0 and W and H at least 1"
+
+  fn read(text: Str) -> Rectangle? {
+    [x, y, width, height] = text.split(',').list() else return none
+    Rectangle {
+      x: try Offset.of(try x.to_int()),
+      y: try Offset.of(try y.to_int()),
+      width: try Extent.of(try width.to_int()),
+      height: try Extent.of(try height.to_int()),
+    }
+  }
+}
+
+pub fn Rectangle.fits(self, width: WallSize, height: WallSize) -> Bool {
+  claim result == (@x + @width <= width and @y + @height <= height)
+
+  @width <= width - @x and @height <= height - @y
+}
+
+// `cells` says whether each cell is clear, row after row.
+pub type Clearing { width: WallSize, height: WallSize, cells: List<Bool> }
+  claim @cells.size == @width * @height
+
+pub fn Clearing.new(width: WallSize, height: WallSize, rectangles: [Rectangle]) -> Clearing {
+  require rectangles.all(rectangle => rectangle.fits(width, height))
+
+  var cells = List.filled(width * height, false)
+  for rectangle in rectangles {
+    for y in rectangle.y..rectangle.y + rectangle.height {
+      start = y * width + rectangle.x
+      for cell in start..start + rectangle.width { cells[cell] = true }
+    }
+  }
+
+  Clearing { width, height, cells }
+}
+
+// Nothing that's off the wall is clear.
+pub fn Clearing.is_clear(self, x: Int, y: Int) -> Bool {
+  0 <= x < @width and 0 <= y < @height and @cells[y * @width + x]
+}
+
+// The cell is neither clear nor margin.
+pub fn Clearing.has_room_at(self, x: Int, y: Int) -> Bool {
+  every row in y - 1..=y + 1 {
+    every column in x - 1..=x + 1 { not @is_clear(column, row) }
+  }
+}
+
+pub fn Clearing.count(self) -> Int { @cells.count(is_clear => is_clear) }
