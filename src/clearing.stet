@@ -35,10 +35,16 @@ pub fn Rectangle.fits(self, width: WallSize, height: WallSize) -> Bool {
 pub type Clearing { width: WallSize, height: WallSize, cells: List<Bool> }
   claim @cells.size == @width * @height
 
-pub fn Clearing.new(width: WallSize, height: WallSize, rectangles: [Rectangle]) -> Clearing {
+// Keeps clear the rectangles, and each cell for which `is_marked` is true.
+pub fn Clearing.new(
+  width: WallSize,
+  height: WallSize,
+  rectangles: [Rectangle],
+  is_marked: fn(Int, Int) -> Bool,
+) -> Clearing {
   require rectangles.all(rectangle => rectangle.fits(width, height))
 
-  var cells = List.filled(width * height, false)
+  var cells = List.filled_by(width * height, cell => is_marked(cell % width, cell / width))
   for rectangle in rectangles {
     for y in rectangle.y..rectangle.y + rectangle.height {
       start = y * width + rectangle.x

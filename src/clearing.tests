@@ -16,12 +16,13 @@ fn Clearing.rows(self) -> List<Text> {
   )
 }
 
-test "the margin is all around what's clear, and a cell in two rectangles counts once" {
-  clearing = Clearing(7, 5, [
+test "the margin is all around what's clear, and a cell that's clear twice counts once" {
+  rectangles = [
     Rectangle { x: 4, y: 2, width: 2, height: 2 },
     Rectangle { x: 5, y: 3, width: 2, height: 1 },
-  ])
+  ]
 
-  expect clearing.rows() == ["#######", "###....", "###.xx.", "###.xxx", "###...."]
-  expect clearing.count() == 5
+  clearing = Clearing(7, 5, rectangles, (x, y) => (x, y) == (0, 1) or (x, y) == (4, 2))
+  expect clearing.rows() == ["..#####", "x.#....", "..#.xx.", "###.xxx", "###...."]
+  expect clearing.count() == 6
 }

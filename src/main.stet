@@ -15,8 +15,9 @@ const max_cells = 1_000_000
 
 // Draws a wall of winding pipes that never cross, as SVG. A map is rows of digits, from 0 or '.'
 // for calm to 9 or '#' for busy, and is stretched over the wall. The wall may have at most
-// 1,000,000 cells, counted as width times height. Pipes turn back in a margin of one cell around
-// whatever is kept clear.
+// 1,000,000 cells, counted as width times height. To keep a door or a window clear, give --clear
+// for each rectangle, or put 'x' in the map, which clears every cell that's even partly under it.
+// Pipes turn back in a margin of one cell around what's clear.
 data Options {
   map: cli.FileOrDash?,       // the map, or - for standard input. Without one, it draws a river
   out: cli.File?,             // save the picture here, and don't print it

@@ -3,6 +3,7 @@ import server/scenarios {
   CommandResult, check_all_or_nothing, read_file, run_command, start_command,
 }
 import ./absorb { Tally }
+import ./strokes
 
 fn with_tool(scene: fn()) {
   scenarios.run(
@@ -198,7 +199,7 @@ test "a palette changes the colors" with scenarios {
 test "mistakes are explained, and write nothing" with scenarios {
   with_tool(() => {
     expect run_command("typo -o old.svg")
-      == failure(1, "line 2, column 2: expected a digit, '.' or '#'")
+      == failure(1, "line 2, column 2: expected a digit, '.', '#' or 'x'")
     expect run_command("-", input: "..\n.")
       == failure(1, "line 2: this row is 1 wide, but the first is 2")
     expect run_command("-", input: "") == failure(1, "the map has no rows")
@@ -249,7 +250,7 @@ test "a wall of exactly a million cells is allowed, whatever its shape" with sce
   with_tool(() => {
     for (width, height) in [(1000, 1000), (1_000_000, 1), (1, 1_000_000), (64, 15_625)] {
       expect run_command("typo --width {width} --height {height}")
-        == failure(1, "line 2, column 2: expected a digit, '.' or '#'")
+        == failure(1, "line 2, column 2: expected a digit, '.', '#' or 'x'")
     }
   })
 }
@@ -286,6 +287,45 @@ test "a cell that's kept clear twice counts once" with scenarios {
     result = run_command("calm --width 3 --height 1 --clear 2,0,1,1 --clear 2,0,1,1")
     expect result.stderr.starts_with("winding-tiles: 1 tile,")
     expect result.stderr.ends_with(" rewirings; 1 cell kept clear\n")
+  })
+}
+
+test "an x keeps cells clear, by itself or with rectangles" with scenarios {
+  with_tool(() => {
+    piers = run_command("- --width 24 --height 8 -o piers.svg", input: "#x#\n")
+    expect piers.exit_code == 0 and piers.stderr.starts_with("winding-tiles: 112 tiles,")
+
+    both = run_command(
+      "- --width 10 --height 7 --clear 2,2,4,3 --clear 5,4,2,2 -o both.svg",
+      input: "x..\n...\n",
+    )
+
+    expect both.exit_code == 0 and both.stderr.ends_with("; 27 cells kept clear\n")
+    expect run_command("- -o old.svg", input: "x\n") == failure(2, "no room is left for a tile")
+    expect read_file("old.svg") == "old"
+  })
+}
+
+test "an island of one tile is one closed path, of two long bends and the tile's arcs"
+    with scenarios {
+  (option, left) = each(("", 1), (" --min-loop 6", 0))
+  island = "xxxxx\nx...x\nx...x\nx...x\nxxxxx\n"
+  with_tool(() => {
+    result = run_command("- --width 5 --height 5{option} -o island.svg", input: island)
+    expect result.exit_code == 0 and result.stdout == ""
+    expect result.stderr.contains(" 1 tile, 1 path,")
+      and result.stderr.contains("found, {left} left")
+
+    svg = read_file("island.svg") else panic("it was saved")
+    [stroke] = strokes.read_strokes(svg) else panic("there's one path")
+    expect stroke.is_closed and stroke.arcs.size == 8 and (stroke.length() - 6.28).abs() < 0.01
+  })
+}
+
+test "the help explains both ways to keep cells clear" with scenarios {
+  with_tool(() => {
+    help = run_command("--help").stdout
+    expect help.contains("--clear X,Y,W,H") and help.contains("'x'")
   })
 }
 

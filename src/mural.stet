@@ -57,7 +57,7 @@ pub fn paint(sketch: Sketch, design: Design) -> Mural uses nothing {
 
   (width, height) = (design.width, design.height)
   var catalog = Catalog.new(), rng = random.new(design.seed)
-  kept = Clearing(width, height, design.clear)
+  kept = Clearing(width, height, design.clear, (x, y) => sketch.is_clear_at(width, height, x, y))
   tiling = layout.divide(width, height, (x, y) => {
     if kept.has_room_at(x, y) { sketch.largest_at(width, height, x, y) } else { none }
   })

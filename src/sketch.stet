@@ -1,11 +1,13 @@
 // The muralist's rough map of where the wall should be calm or busy: rows of digits, from 0 for
-// calm to 9 for busy. It's stretched over the wall, so it can be of any size.
+// calm to 9 for busy, with an `x` for what's kept clear. It's stretched over the wall, so it can be
+// of any size.
 import ./layout { WallSize }
 import ./wiring { TileSize }
 
 type Level = Int where 0 <= it <= 9
 
-pub type Sketch { rows: List<List<Level>> }
+// An `x` has no level.
+pub type Sketch { rows: List<List<Level?>> }
   where not rows.is_empty() and rows.all(row => not row.is_empty() and row.size == rows[0].size)
 
 pub type Problem =
@@ -17,7 +19,7 @@ Problem is Shown {
   fn text(self) -> LogLine {
     match self {
       :empty => "the map has no rows"
-      :bad_mark(line, column) => "line {line}, column {column}: expected a digit, '.' or '#'"
+      :bad_mark(line, column) => "line {line}, column {column}: expected a digit, '.', '#' or 'x'"
       :uneven_row(line, marks, expected) =>
         "line {line}: this row is {marks} wide, but the first is {expected}"
     }
@@ -25,11 +27,13 @@ Problem is Shown {
 }
 
 pub fn parse(text: Str) -> Sketch {
-  var rows = List<List<Level>>()
+  var rows = List<List<Level?>>()
   for index, line in text.trim_prefix("\u{feff}").lines() {
-    var row = List<Level>()
+    var row = List<Level?>()
     for column, mark in line.trim_end().bytes {
-      row.push(level_of(mark) else fail Problem.bad_mark(index + 1, column + 1))
+      level = level_of(mark)
+      if level is none and mark != 'x' { fail Problem.bad_mark(index + 1, column + 1) }
+      row.push(level)
     }
 
     if row.is_empty() { continue }
@@ -60,25 +64,44 @@ table largest_tile(level: Level) -> TileSize {
   else  => 1
 }
 
-// Returns the largest tile that may cover a cell, by the mean of the marks in a window on it.
+// Some of the cell's area is under an `x`.
+pub fn Sketch.is_clear_at(self, width: WallSize, height: WallSize, x: Int, y: Int) -> Bool {
+  require 0 <= x < width and 0 <= y < height
+
+  across = span_of(x, width, @rows[0].size)
+  down = span_of(y, height, @rows.size)
+  any row in down.first_mark()..=down.last_mark() {
+    any column in across.first_mark()..=across.last_mark() { @rows[row][column] is none }
+  }
+}
+
+// Returns the largest tile that may cover a cell, by the mean of the levels in a window on it. The
+// cell can't be clear, so there is at least one.
 pub fn Sketch.largest_at(self, width: WallSize, height: WallSize, x: Int, y: Int) -> TileSize {
   require 0 <= x < width and 0 <= y < height
 
   across = window_on(x, width, @rows[0].size)
   down = window_on(y, height, @rows.size)
-  var total = 0
+  var total = 0, area = 0
   for row in down.first_mark()..=down.last_mark() {
     for column in across.first_mark()..=across.last_mark() {
-      total += @rows[row][column] * across.overlap(column) * down.overlap(row)
+      level = @rows[row][column] else continue
+      share = across.overlap(column) * down.overlap(row)
+      total += level * share
+      area += share
     }
   }
 
-  area = (across.end - across.start) * (down.end - down.start)
   largest_tile(Level((total + area / 2) / area))
 }
 
 // A stretch of one side of the map. Its unit makes half a mark and half a cell whole numbers.
 data Window { start: Int, end: Int, mark_width: Int }
+
+// Just the cell itself.
+fn span_of(cell: Int, cells: WallSize, marks: Int) -> Window {
+  Window { start: 2 * marks * cell, end: 2 * marks * (cell + 1), mark_width: 2 * cells }
+}
 
 // The window is as wide as the cell, so that no mark of a fine map is skipped. It's also at least
 // as wide as a mark, so that middling tiles come between the calm and the busy parts of a rough
