@@ -1,5 +1,6 @@
 // These tests go from a map to the finished picture, and look for the rules in what's written.
 import vectors { vec2 }
+import ./curve { Point }
 import ./layout { Square }
 import ./samples { Side }
 import ./strokes { Stroke, attribute, read_strokes }
@@ -22,8 +23,21 @@ fn Job.sketch(self) -> Sketch {
   sketch.parse(text) catch _ { panic("rows of digits are a map") }
 }
 
+fn model_is_clear(map: Sketch, design: Design, x: Int, y: Int) -> Bool {
+  Design { width, height, .. } = design
+  design.clear.any(each => 0 <= x - each.x < each.width and 0 <= y - each.y < each.height)
+    or 0 <= x < width and 0 <= y < height and map.is_clear_at(width, height, x, y)
+}
+
+fn model_has_room(map: Sketch, design: Design, x: Int, y: Int) -> Bool {
+  x < design.width and y < design.height and every near in 0..9 {
+    not model_is_clear(map, design, x + near % 3 - 1, y + near / 3 - 1)
+  }
+}
+
 // Returns the tiles that the map asks for. Unlike `divide`, it quarters the squares that won't do.
-fn model_tiles(map: Sketch, width: WallSize, height: WallSize) -> List<Square> {
+fn model_tiles(map: Sketch, design: Design) -> List<Square> {
+  Design { width, height, .. } = design
   var tiles = List<Square>(), waiting = List<Square>()
   for y in 0..height by 8 {
     for x in 0..width by 8 { waiting.push(Square { x, y, size: 8 }) }
@@ -34,12 +48,13 @@ fn model_tiles(map: Sketch, width: WallSize, height: WallSize) -> List<Square> {
     if x >= width or y >= height { continue }
     cells = List.filled_by(size * size, i => (x + i % size, y + i / size))
     if cells.all(
-      ((a, b)) => a < width and b < height and map.largest_at(width, height, a, b) >= size
+      ((a, b)) => model_has_room(map, design, a, b) and map.largest_at(width, height, a, b) >= size
     ) {
       tiles.push(square)
       continue
     }
 
+    if size == 1 { continue }
     half = size / 2
     for i in 0..4 {
       waiting.push(Square { x: x + i % 2 * half, y: y + i / 2 * half, size: half })
@@ -82,7 +97,7 @@ fn by_joint(strokes: [Stroke]) -> Map<(Int, Int), Int> {
 fn expect_tiles_and_colors(map: Sketch, design: Design) {
   picture = paint(map, design)
   strokes = read_strokes(picture.svg)
-  tiles = model_tiles(map, design.width, design.height)
+  tiles = model_tiles(map, design)
   expect picture.tiles == tiles.size and picture.paths == strokes.size
   expect strokes.all(stroke => design.palette.paints.has(stroke.color))
 
@@ -161,4 +176,82 @@ test "the tally counts the loops in the pictures before and after absorbing" (jo
   expect_undersized(before.svg, job.min_loop, after.undersized.found)
   expect_undersized(after.svg, job.min_loop, after.undersized.left)
   expect after.undersized.left < after.undersized.found or after.svg == before.svg
+}
+
+// A part of the wall, in the SVG's units.
+data Area { low: Point, high: Point }
+
+fn Area.distance_to(self, point: Point) -> F64 {
+  (point - vec2(point.x.clamp(@low.x, @high.x), point.y.clamp(@low.y, @high.y))).length()
+}
+
+// `kept` has the rectangles, and the exact place of each `x`.
+data Facade { map: Sketch, design: Design, kept: List<Area> }
+
+// Has up to three rectangles, and an `x` for about one mark in twelve.
+fn Job.facade(self) -> Facade {
+  var rng = random.new(@seed), text = "", clear = List<Rectangle>(), kept = List<Area>()
+  (columns, rows) = (1 + rng.below(8), 1 + rng.below(8))
+  mark = vec2(1000.0 * F64(@width) / F64(columns), 1000.0 * F64(@height) / F64(rows))
+  for row in 0..rows {
+    for column in 0..columns {
+      if rng.below(12) == 0 {
+        low = vec2(mark.x * F64(column), mark.y * F64(row))
+        kept.push(Area { low, high: low + mark })
+        text.add("x")
+      } else {
+        text.add_int(rng.below(2) * rng.below(10))
+      }
+    }
+
+    text.add("\n")
+  }
+
+  for _ in 0..rng.below(4) {
+    (x, y) = (rng.below(@width), rng.below(@height))
+    (width, height) = (1 + rng.below(@width - x), 1 + rng.below(@height - y))
+    clear.push(Rectangle { x, y, width, height })
+    low = vec2(F64(x), F64(y)) * 1000.0
+    kept.push(Area { low, high: low + vec2(F64(width), F64(height)) * 1000.0 })
+  }
+
+  map = sketch.parse(text) catch _ { panic("rows of marks are a map") }
+  Facade { map, design: Design { ..@design(), clear }, kept }
+}
+
+test "tiles cover just what's neither clear nor margin, and the counts are true" (job: Job) {
+  Facade { map, design, .. } = job.facade()
+  if model_tiles(map, design).is_empty() {
+    expect paint(map, design) fails NoRoom {}
+    return
+  }
+
+  expect_tiles_and_colors(map, design)
+  expect_frame(map, design)
+
+  picture = paint(map, design)
+  expect_undersized(picture.svg, job.min_loop, picture.undersized.left)
+  cells = List.filled_by(job.width * job.height, cell => (cell % job.width, cell / job.width))
+  expect picture.clear_cells == cells.count(((x, y)) => model_is_clear(map, design, x, y))
+}
+
+test "no paint comes within a third of a cell of what's kept clear, and no pipe stops there" (
+  job: Job,
+) {
+  Facade { map, design, kept } = job.facade()
+  picture = paint(map, design) catch NoRoom(_) { return }
+  pipe_width = attribute(picture.svg, "stroke-width").to_float() else panic("no width")
+  (right, bottom) = (1000.0 * F64(job.width), 1000.0 * F64(job.height))
+  for stroke in read_strokes(picture.svg) {
+    for area in kept {
+      expect stroke.points.all(point => area.distance_to(point) - pipe_width / 2.0 > 1000.0 / 3.0)
+    }
+
+    ends = [stroke.points[0], stroke.points[stroke.points.size - 1]]
+    if stroke.is_closed {
+      expect ends[0] == ends[1]
+    } else {
+      expect ends.all(end => end.x == 0.0 or end.y == 0.0 or end.x == right or end.y == bottom)
+    }
+  }
 }

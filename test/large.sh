@@ -1,5 +1,6 @@
 #!/bin/sh
-# Draws a wall of a million cells, and the longest and the tallest walls that are allowed.
+# Draws a wall of a million cells, and the longest and the tallest walls that are allowed, and
+# large walls with much kept clear.
 set -eu
 
 # Every opening on the border has to be the end of a path, so there are width + height open ones.
@@ -13,6 +14,33 @@ draw() {
 draw 1003 997
 draw 1000000 1
 draw 1 1000000
+
+# Takes the map's file, the number of clear cells and the options. No path may end inside the wall.
+draw_around() {
+  map=$1
+  clear=$2
+  shift 2
+  "$PROGRAM" "$map" --width 1000 --height 1000 "$@" -o wall.svg 2> summary
+  grep -q "; $clear cells kept clear$" summary
+  test "$(tail -n 1 wall.svg)" = '</svg>'
+  border='((0|1000000),[0-9]+|[0-9]+,(0|1000000))'
+  test "$(grep '^<path ' wall.svg | grep -v ' Z"' | grep -Evc "\"M$border .*[,L]$border\"")" = 0
+}
+
+# A vent in every fourth cell of every fourth row makes over half of the wall margin.
+awk 'BEGIN {
+  for (y = 0; y < 1000; y++) {
+    for (x = 0; x < 1000; x++) printf "%s", (x % 4 == 1 && y % 4 == 1 ? "x" : "#")
+    print ""
+  }
+}' > vents
+draw_around vents 62,500
+
+# These thousand rectangles overlap, and together they're 599 by 509 cells.
+echo '#4.' > slope
+draw_around slope 304,891 $(awk 'BEGIN {
+  for (i = 0; i < 1000; i++) print "--clear " 200 + i % 100 "," 200 + int(i / 100) ",500,500"
+}')
 
 # A million cells are allowed, and one more isn't.
 echo . | "$PROGRAM" - --width 1000 --height 1000 --min-loop 0 -o wall.svg > printed 2> summary
