@@ -56,7 +56,7 @@ pub fn Crossing.reversed(self) -> Crossing {
 // Only margin is bare beside a tile's corner, since a clear cell touches no tile.
 fn enters_margin(layout: Layout, crossing: Crossing) -> Bool {
   (x, y) = crossing.next_cell()
-  layout.has_cell(x, y) and not layout.is_tiled(x, y)
+  layout.is_bare(x, y)
 }
 
 // `end` leads into a tile, or off the wall. With no quarters, it's the same as `start`.

@@ -19,9 +19,13 @@ pub type Layout {
   pub readonly height: WallSize,
   pub readonly squares: List<Square>,
   owners: List<List<Int>>,
+  has_bare_cells: Bool,
 }
   claim is_grid(@owners, @width, @height)
   claim owners_match(@owners, @squares, @width, @height)
+  claim @has_bare_cells or every y in 0..@height {
+    every x in 0..@width { @owners[y][x] != vacant }
+  }
 
 const vacant = -1
 
@@ -94,13 +98,18 @@ pub fn divide(width: WallSize, height: WallSize, largest_at: fn(Int, Int) -> Til
   }
 
   var squares = List<Square>(), owners = List.filled(height, List.filled(width, vacant))
+  var has_bare_cells = false
   for y in 0..height {
     invariant owners_match(owners, squares, width, height)
     invariant every square in squares { is_largest(square, width, height, largest_at) }
 
     for x in 0..width {
       if owners[y][x] != vacant { continue }
-      square = largest_from(x, y, owners, width, height, largest_at) else continue
+      square = largest_from(x, y, owners, width, height, largest_at) else {
+        has_bare_cells = true
+        continue
+      }
+
       prove is_largest(square, width, height, largest_at) by {
         prove every other: Square {
           if other.covers(x, y) and would_do(other, width, height, largest_at) {
@@ -121,7 +130,7 @@ pub fn divide(width: WallSize, height: WallSize, largest_at: fn(Int, Int) -> Til
     }
   }
 
-  Layout { width, height, squares, owners }
+  Layout { width, height, squares, owners, has_bare_cells }
 }
 
 // Returns the largest tile that can go on vacant cells, with its top left one at (x, y), or none
@@ -215,3 +224,10 @@ pub fn Layout.tile_at(self, x: Int, y: Int) -> Int? {
 }
 
 pub fn Layout.is_tiled(self, x: Int, y: Int) -> Bool { @tile_at(x, y) is not none }
+
+pub fn Layout.is_bare(self, x: Int, y: Int) -> Bool {
+  claim result == (@has_cell(x, y) and not @is_tiled(x, y))
+
+  // This is asked at every seam, and the flag saves looking up the cell on a wall that's all tiles.
+  @has_bare_cells and @has_cell(x, y) and not @is_tiled(x, y)
+}
