@@ -20,6 +20,16 @@ pub fn Crossing.spot(self) -> Spot {
   Spot { x: 2 * @x + 1 - @side.inward_x, y: 2 * @y + 1 - @side.inward_y }
 }
 
+// The corner (x, y) is that end of the crossed side whose x plus y is even.
+pub spec fn Crossing.circles(self, x: Int, y: Int) -> Bool {
+  (x + y) % 2 == 0 and match @side {
+    :top => y == @y and @x <= x <= @x + 1
+    :right => x == @x + 1 and @y <= y <= @y + 1
+    :bottom => y == @y + 1 and @x <= x <= @x + 1
+    :left => x == @x and @y <= y <= @y + 1
+  }
+}
+
 // An even cell's even corners are its top left and bottom right, and an odd one's are the others.
 table side_after(side: Side, is_even_cell: Bool) -> Side {
   :top    | true  => :right
@@ -34,6 +44,12 @@ table side_after(side: Side, is_even_cell: Bool) -> Side {
 
 // Returns how the pipe leaves the next cell, after a quarter circle in it.
 pub fn Crossing.turned(self) -> Crossing {
+  // It leaves by that cell's other side at the same corner.
+  claim (result.x, result.y) == @next_cell() and result.side != opposite(@side)
+  claim every corner: (Int, Int) {
+    result.circles(corner.0, corner.1) == @circles(corner.0, corner.1)
+  }
+
   (x, y) = @next_cell()
   Crossing { x, y, side: side_after(@side, (x + y) % 2 == 0) }
 }
@@ -64,6 +80,14 @@ pub data Bend { start: Crossing, quarters: Quarters, end: Crossing }
 
 // Follows a pipe out of a tile, and through any margin that's there.
 pub fn follow(layout: Layout, start: Crossing) -> Bend {
+  proved require -1 <= start.x <= layout.width and -1 <= start.y <= layout.height
+  claim never panics
+  claim result.start == start and result.end == start.after(result.quarters)
+  claim every quarters in 0..result.quarters { enters_margin(layout, start.after(quarters)) }
+  claim if result.quarters < 3 or layout.is_tiled(start.x, start.y) {
+    not enters_margin(layout, result.end)
+  }
+
   var end = start
   for quarters in 0..3 {
     if not enters_margin(layout, end) { return Bend { start, quarters, end } }
@@ -87,4 +111,21 @@ pub fn Bend.reversed(self) -> Bend {
 pub fn Bend.is_clockwise(self) -> Bool {
   (before, after) = (@start.side, @start.turned().side)
   before.inward_x * after.inward_y > before.inward_y * after.inward_x
+}
+
+// Going back along a bend undoes it.
+pub proof fn turns_back(crossing: Crossing) {
+  claim crossing.turned().reversed().turned() == crossing.reversed()
+}
+
+pub proof fn is_same_from_either_end(layout: Layout, start: Crossing) {
+  require layout.is_tiled(start.x, start.y)
+  claim follow(layout, follow(layout, start).end.reversed()) == follow(layout, start).reversed()
+
+  turns_back(start)
+  turns_back(start.turned())
+  turns_back(start.turned().turned())
+  bend = follow(layout, start)
+  back = follow(layout, bend.end.reversed())
+  prove back.quarters == bend.quarters by { cases bend.quarters }
 }

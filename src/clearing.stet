@@ -1,5 +1,6 @@
 // The cells that are kept clear, and the margin around them.
 import ./layout { WallSize }
+import ./sketch { Sketch }
 
 type Offset = Int where it >= 0
 type Extent = Int where it >= 1
@@ -31,28 +32,51 @@ pub fn Rectangle.fits(self, width: WallSize, height: WallSize) -> Bool {
   @width <= width - @x and @height <= height - @y
 }
 
+pub spec fn Rectangle.covers(self, x: Int, y: Int) -> Bool {
+  @x <= x < @x + @width and @y <= y < @y + @height
+}
+
 // `cells` says whether each cell is clear, row after row.
-pub type Clearing { width: WallSize, height: WallSize, cells: List<Bool> }
+pub type Clearing { pub readonly width: WallSize, pub readonly height: WallSize, cells: List<Bool> }
   claim @cells.size == @width * @height
 
-// Keeps clear the rectangles, and each cell for which `is_marked` is true.
+// Keeps clear the rectangles, and each cell that's even partly under an `x`.
 pub fn Clearing.new(
   width: WallSize,
   height: WallSize,
   rectangles: [Rectangle],
-  is_marked: fn(Int, Int) -> Bool,
+  sketch: Sketch,
 ) -> Clearing {
   require rectangles.all(rectangle => rectangle.fits(width, height))
-
-  var cells = List.filled_by(width * height, cell => is_marked(cell % width, cell / width))
-  for rectangle in rectangles {
-    for y in rectangle.y..rectangle.y + rectangle.height {
-      start = y * width + rectangle.x
-      for cell in start..start + rectangle.width { cells[cell] = true }
+  claim result.width == width and result.height == height
+  claim every y in 0..height {
+    every x in 0..width {
+      result.is_clear(x, y)
+        == (sketch.is_under_x(width, height, x, y)
+          or any rectangle in rectangles { rectangle.covers(x, y) })
     }
   }
 
+  var cells = List.filled_by(
+    width * height,
+    cell => sketch.is_clear_at(width, height, cell % width, cell / width),
+  )
+
+  for rectangle in rectangles { fill(edit cells, width, rectangle) }
   Clearing { width, height, cells }
+}
+
+fn fill(edit cells: List<Bool>, width: WallSize, rectangle: Rectangle) {
+  proved require rectangle.x + rectangle.width <= width
+  claim cells.size == (old cells).size
+  claim every cell in 0..cells.size {
+    cells[cell] == ((old cells)[cell] or rectangle.covers(cell % width, cell / width))
+  }
+
+  for y in rectangle.y..rectangle.y + rectangle.height {
+    start = y * width + rectangle.x
+    for cell in start..start + rectangle.width { cells[cell] = true }
+  }
 }
 
 // Nothing that's off the wall is clear.
@@ -60,9 +84,11 @@ pub fn Clearing.is_clear(self, x: Int, y: Int) -> Bool {
   0 <= x < @width and 0 <= y < @height and @cells[y * @width + x]
 }
 
-// The cell is neither clear nor margin.
+// The cell is on the wall, and is neither clear nor margin.
 pub fn Clearing.has_room_at(self, x: Int, y: Int) -> Bool {
-  every row in y - 1..=y + 1 {
+  claim never panics
+
+  0 <= x < @width and 0 <= y < @height and every row in y - 1..=y + 1 {
     every column in x - 1..=x + 1 { not @is_clear(column, row) }
   }
 }

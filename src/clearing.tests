@@ -22,7 +22,8 @@ test "the margin is all around what's clear, and a cell that's clear twice count
     Rectangle { x: 5, y: 3, width: 2, height: 1 },
   ]
 
-  clearing = Clearing(7, 5, rectangles, (x, y) => (x, y) == (0, 1) or (x, y) == (4, 2))
+  map = sketch.parse(".......\nx......\n....x..\n.......\n.......")
+  clearing = Clearing(7, 5, rectangles, map)
   expect clearing.rows() == ["..#####", "x.#....", "..#.xx.", "###.xxx", "###...."]
   expect clearing.count() == 6
 }

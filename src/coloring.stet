@@ -1,6 +1,8 @@
 // Chooses a color for each path. Two paths are neighbors if they use openings that are next to each
 // other on some tile's rim, or if they pass close to each other inside one or in the margin.
 // Neighbors never get the same color.
+part proofs/coloring
+
 import ./paths { Path, is_tracing }
 import ./pattern { are_beside }
 import ./seams { Opening, exists }
@@ -118,13 +120,38 @@ fn find_neighbors(wall: Wall, paths: [Path]) -> List<Set<Int>> {
     }
   }
 
-  for _, passing in paths_in_margin(wall, rims) {
-    for path in passing {
-      for other in passing { add_pair(edit neighbors, path, other) }
-    }
-  }
+  spec in_tiles = neighbors
+  add_groups(edit neighbors, paths_in_margin(wall, rims))
+  prove keeps_all(neighbors, in_tiles)
 
   neighbors
+}
+
+// Makes neighbors of all the paths that share a cell.
+fn add_groups(edit neighbors: List<Set<Int>>, passing: Map<(Int, Int), List<Int>>) {
+  proved require are_mutual(neighbors)
+  claim are_mutual(neighbors) and keeps_all(neighbors, old neighbors)
+  claim every _, group in passing { are_all_noted(neighbors, group) }
+
+  for _, group in passing {
+    invariant are_mutual(neighbors) and keeps_all(neighbors, old neighbors)
+    invariant every cell, each in passing { _rest.has(cell) or are_all_noted(neighbors, each) }
+
+    add_group(edit neighbors, group)
+  }
+}
+
+fn add_group(edit neighbors: List<Set<Int>>, group: [Int]) {
+  proved require are_mutual(neighbors)
+  claim are_mutual(neighbors) and keeps_all(neighbors, old neighbors)
+  claim are_all_noted(neighbors, group)
+
+  for done, path in group {
+    invariant are_mutual(neighbors) and keeps_all(neighbors, old neighbors)
+    invariant every i in 0..done { is_beside_all(neighbors, group[i], group) }
+
+    for other in group { add_pair(edit neighbors, path, other) }
+  }
 }
 
 fn add_pair(edit neighbors: List<Set<Int>>, path: Int, other: Int) {
@@ -135,16 +162,32 @@ fn add_pair(edit neighbors: List<Set<Int>>, path: Int, other: Int) {
 
 // Returns the paths that bend through each cell of the margin.
 fn paths_in_margin(wall: Wall, rims: [List<Int>]) -> Map<(Int, Int), List<Int>> {
+  claim are_bends_listed(result, wall, rims, rims.size, 0)
+
   var passing = Map<(Int, Int), List<Int>>()
   for tile, rim in rims {
+    invariant are_bends_listed(passing, wall, rims, tile, 0)
+
     for number, path in rim {
-      for cell in seams.bend_from(wall.layout, Opening { tile, number }).cells() {
-        _ = passing.get_or_insert(cell, []).push_unique(path)
-      }
+      invariant are_bends_listed(passing, wall, rims, tile, number)
+
+      list_in(edit passing, seams.bend_from(wall.layout, Opening { tile, number }).cells(), path)
     }
   }
 
   passing
+}
+
+fn list_in(edit passing: Map<(Int, Int), List<Int>>, cells: [(Int, Int)], path: Int) {
+  claim every cell: (Int, Int) {
+    every other: Int {
+      if is_listed(old passing, cell, other) or other == path and cells.has(cell) {
+        is_listed(passing, cell, other)
+      }
+    }
+  }
+
+  for cell in cells { passing.get_or_insert(cell, []).push(path) }
 }
 
 spec fn are_mutual(neighbors: [Set<Int>]) -> Bool {

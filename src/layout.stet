@@ -49,11 +49,15 @@ spec fn is_aligned(square: Square) -> Bool {
   square.x % square.size == 0 and square.y % square.size == 0
 }
 
-// None of the square's cells asks for a smaller tile, or for none.
-spec fn is_calm(square: Square, largest_at: fn(Int, Int) -> TileSize?) -> Bool {
+// None of the square's cells has to stay bare, or asks for a smaller tile.
+spec fn is_calm(
+  square: Square,
+  may_tile: fn(Int, Int) -> Bool,
+  largest_at: fn(Int, Int) -> TileSize,
+) -> Bool {
   every y in square.y..square.y + square.size {
     every x in square.x..square.x + square.size {
-      if largest_at(x, y) returns limit { limit is some(largest) and square.size <= largest }
+      may_tile(x, y) and if largest_at(x, y) returns largest { square.size <= largest }
     }
   }
 }
@@ -62,12 +66,13 @@ spec fn would_do(
   square: Square,
   width: Int,
   height: Int,
-  largest_at: fn(Int, Int) -> TileSize?,
+  may_tile: fn(Int, Int) -> Bool,
+  largest_at: fn(Int, Int) -> TileSize,
 ) -> Bool {
   is_aligned(square)
     and square.x + square.size <= width
     and square.y + square.size <= height
-    and is_calm(square, largest_at)
+    and is_calm(square, may_tile, largest_at)
 }
 
 // The square would do as a tile, and no larger one would do in its place.
@@ -75,11 +80,12 @@ pub spec fn is_largest(
   square: Square,
   width: Int,
   height: Int,
-  largest_at: fn(Int, Int) -> TileSize?,
+  may_tile: fn(Int, Int) -> Bool,
+  largest_at: fn(Int, Int) -> TileSize,
 ) -> Bool {
   opaque
-  would_do(square, width, height, largest_at) and every other: Square {
-    if other.covers(square.x, square.y) and would_do(other, width, height, largest_at) {
+  would_do(square, width, height, may_tile, largest_at) and every other: Square {
+    if other.covers(square.x, square.y) and would_do(other, width, height, may_tile, largest_at) {
       other.size <= square.size
     }
   }
@@ -87,32 +93,41 @@ pub spec fn is_largest(
 
 // Gives each cell the largest tile that `largest_at` allows for all of that tile's cells. A tile
 // sits at a multiple of its own size, so that it's a quarter of the place of a larger one. A cell
-// for which `largest_at` is none stays bare.
-pub fn divide(width: WallSize, height: WallSize, largest_at: fn(Int, Int) -> TileSize?) -> Layout {
+// for which `may_tile` is false stays bare, and `largest_at` isn't asked about it.
+pub fn divide(
+  width: WallSize,
+  height: WallSize,
+  may_tile: fn(Int, Int) -> Bool,
+  largest_at: fn(Int, Int) -> TileSize,
+) -> Layout {
   claim result.width == width and result.height == height
-  claim every square in result.squares { is_largest(square, width, height, largest_at) }
+  claim every square in result.squares { is_largest(square, width, height, may_tile, largest_at) }
   claim every y in 0..height {
-    every x in 0..width {
-      if largest_at(x, y) returns limit { result.is_tiled(x, y) == (limit is not none) }
-    }
+    every x in 0..width { result.is_tiled(x, y) == may_tile(x, y) }
   }
 
   var squares = List<Square>(), owners = List.filled(height, List.filled(width, vacant))
   var has_bare_cells = false
   for y in 0..height {
     invariant owners_match(owners, squares, width, height)
-    invariant every square in squares { is_largest(square, width, height, largest_at) }
+    invariant every square in squares { is_largest(square, width, height, may_tile, largest_at) }
+    invariant are_settled(owners, width, height, may_tile, has_bare_cells, 0, y)
 
     for x in 0..width {
+      invariant owners_match(owners, squares, width, height)
+      invariant every square in squares { is_largest(square, width, height, may_tile, largest_at) }
+      invariant are_settled(owners, width, height, may_tile, has_bare_cells, x, y)
+
       if owners[y][x] != vacant { continue }
-      square = largest_from(x, y, owners, width, height, largest_at) else {
+      if not may_tile(x, y) {
         has_bare_cells = true
         continue
       }
 
-      prove is_largest(square, width, height, largest_at) by {
+      square = largest_from(x, y, owners, width, height, may_tile, largest_at)
+      prove is_largest(square, width, height, may_tile, largest_at) by {
         prove every other: Square {
-          if other.covers(x, y) and would_do(other, width, height, largest_at) {
+          if other.covers(x, y) and would_do(other, width, height, may_tile, largest_at) {
             other.size <= square.size
           }
         } by {
@@ -133,34 +148,29 @@ pub fn divide(width: WallSize, height: WallSize, largest_at: fn(Int, Int) -> Til
   Layout { width, height, squares, owners, has_bare_cells }
 }
 
-// Returns the largest tile that can go on vacant cells, with its top left one at (x, y), or none
-// if that cell has to stay bare.
+// Returns the largest tile that can go on vacant cells, with its top left one at (x, y).
 fn largest_from(
   x: Coordinate,
   y: Coordinate,
   owners: [List<Int>],
   width: WallSize,
   height: WallSize,
-  largest_at: fn(Int, Int) -> TileSize?,
-) -> Square? {
+  may_tile: fn(Int, Int) -> Bool,
+  largest_at: fn(Int, Int) -> TileSize,
+) -> Square {
   proved require is_grid(owners, width, height)
     and x < width
     and y < height
     and owners[y][x] == vacant
-  claim if result is some(square) {
-    square.x == x
-      and square.y == y
-      and has_room(owners, square, width, height)
-      and would_do(square, width, height, largest_at)
-  }
-
-  claim if result is none and largest_at(x, y) returns limit { limit is none }
+  claim result.x == x and result.y == y
+  claim has_room(owners, result, width, height)
+    and would_do(result, width, height, may_tile, largest_at)
   claim every other: Square {
     if other.x == x
         and other.y == y
         and has_room(owners, other, width, height)
-        and would_do(other, width, height, largest_at) {
-      result is some(square) and other.size <= square.size
+        and would_do(other, width, height, may_tile, largest_at) {
+      other.size <= result.size
     }
   }
 
@@ -169,12 +179,12 @@ fn largest_from(
     if x % size == 0
         and y % size == 0
         and has_room(owners, square, width, height)
-        and is_allowed(square, largest_at) {
+        and is_allowed(square, may_tile, largest_at) {
       return square
     }
   }
 
-  none
+  panic("the smallest tile goes anywhere")
 }
 
 fn has_room(owners: [List<Int>], square: Square, width: WallSize, height: WallSize) -> Bool {
@@ -185,13 +195,16 @@ fn has_room(owners: [List<Int>], square: Square, width: WallSize, height: WallSi
     }
 }
 
-fn is_allowed(square: Square, largest_at: fn(Int, Int) -> TileSize?) -> Bool {
-  claim result == is_calm(square, largest_at)
+fn is_allowed(
+  square: Square,
+  may_tile: fn(Int, Int) -> Bool,
+  largest_at: fn(Int, Int) -> TileSize,
+) -> Bool {
+  claim result == is_calm(square, may_tile, largest_at)
 
   for y in square.y..square.y + square.size {
     for x in square.x..square.x + square.size {
-      largest = largest_at(x, y) else return false
-      if largest < square.size { return false }
+      if not may_tile(x, y) or largest_at(x, y) < square.size { return false }
     }
   }
 

@@ -4,7 +4,7 @@ part proofs/loops, proofs/tracing, proofs/one_tile
 
 import ./paths { Path, has_what_it_meets, is_tracing, is_whole }
 import ./pattern { units_per_cell }
-import ./seams { Opening, exists, partners_are_mutual }
+import ./seams { Opening, bend_length, exists, partners_are_mutual }
 import ./wall { Wall, pipes_have_two_ends }
 
 // A number of pipes, with no limit.

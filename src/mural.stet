@@ -1,11 +1,13 @@
 // Takes a map all the way to a picture.
 import random
 import ./absorb { Tally }
+import ./bends { Bend }
 import ./change { MinLoop }
 import ./clearing { Clearing, Rectangle }
 import ./layout { WallSize, is_largest }
 import ./loops { undersized_count }
 import ./pattern { Catalog }
+import ./seams { Opening, exists }
 import ./sketch { Sketch }
 import ./svg { Palette }
 import ./wall { Wall }
@@ -25,6 +27,34 @@ pub data Mural { svg: Text, tiles: Int, paths: Int, undersized: Tally, clear_cel
 // Every cell is clear or margin.
 pub data NoRoom {}
 
+spec fn is_clear(sketch: Sketch, design: Design, x: Int, y: Int) -> Bool {
+  0 <= x < design.width
+    and 0 <= y < design.height
+    and (sketch.is_under_x(design.width, design.height, x, y)
+      or any rectangle in design.clear { rectangle.covers(x, y) })
+}
+
+// The cell isn't clear, and touches no clear one by a side or a corner.
+spec fn has_room(sketch: Sketch, design: Design, x: Int, y: Int) -> Bool {
+  every row in y - 1..=y + 1 {
+    every column in x - 1..=x + 1 { not is_clear(sketch, design, column, row) }
+  }
+}
+
+// None of the four cells around the corner that it circles is clear.
+spec fn keeps_away(sketch: Sketch, design: Design, bend: Bend) -> Bool {
+  every quarters in 0..=bend.quarters {
+    every corner: (Int, Int) {
+      (x, y) = corner
+      if bend.start.after(quarters).circles(x, y) {
+        every row in y - 1..=y {
+          every column in x - 1..=x { not is_clear(sketch, design, column, row) }
+        }
+      }
+    }
+  }
+}
+
 pub fn paint(sketch: Sketch, design: Design) -> Mural uses nothing {
   require design.clear.all(rectangle => rectangle.fits(design.width, design.height))
 
@@ -34,14 +64,46 @@ pub fn paint(sketch: Sketch, design: Design) -> Mural uses nothing {
   }
 
   claim before svg.render(drawn, _, _) {
-    every square in drawn.layout.squares {
-      is_largest(
-        square,
-        design.width,
-        design.height,
-        (x, y) => sketch.largest_at(design.width, design.height, x, y),
-      )
+    any Clearing.new(_, _, _, _) returned kept {
+      every square in drawn.layout.squares {
+        is_largest(
+          square,
+          design.width,
+          design.height,
+          (x, y) => kept.has_room_at(x, y),
+          (x, y) => sketch.largest_at(design.width, design.height, x, y),
+        )
+      }
     }
+  }
+
+  claim before Clearing.new(across, down, rectangles, map) {
+    (across, down) == (design.width, design.height)
+      and rectangles == design.clear
+      and identical(map, sketch)
+  }
+
+  // Tiles cover the cells that are neither clear nor margin, and no others.
+  claim before svg.render(drawn, _, _) {
+    every y in 0..design.height {
+      every x in 0..design.width {
+        drawn.layout.is_tiled(x, y) == has_room(sketch, design, x, y)
+      }
+    }
+  }
+
+  // No bend passes through a clear cell, or circles a corner that's within a cell of one.
+  claim before svg.render(drawn, _, _) {
+    every opening: Opening {
+      if exists(drawn.layout, opening) {
+        keeps_away(sketch, design, seams.bend_from(drawn.layout, opening))
+      }
+    }
+  }
+
+  // It's only refused if there's no room for a tile.
+  claim fails == every y in 0..design.height {
+    every x in 0..design.width { not has_room(sketch, design, x, y) }
   }
 
   // The loops that are said to be left are those of the wall in the picture.
@@ -57,11 +119,19 @@ pub fn paint(sketch: Sketch, design: Design) -> Mural uses nothing {
 
   (width, height) = (design.width, design.height)
   var catalog = Catalog.new(), rng = random.new(design.seed)
-  kept = Clearing(width, height, design.clear, (x, y) => sketch.is_clear_at(width, height, x, y))
-  tiling = layout.divide(width, height, (x, y) => {
-    if kept.has_room_at(x, y) { sketch.largest_at(width, height, x, y) } else { none }
-  })
+  kept = Clearing(width, height, design.clear, sketch)
+  prove every y in 0..height {
+    every x in 0..width { kept.has_room_at(x, y) == has_room(sketch, design, x, y) }
+  }
 
+  tiling = layout.divide(
+    width,
+    height,
+    (x, y) => kept.has_room_at(x, y),
+    (x, y) => sketch.largest_at(width, height, x, y),
+  )
+
+  prove if tiling.squares.first() is some(first) { tiling.is_tiled(first.x, first.y) }
   if tiling.squares.is_empty() { fail NoRoom {} }
 
   var wall = Wall(tiling, edit catalog, edit rng)

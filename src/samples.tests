@@ -22,10 +22,12 @@ pub fn Sample.wall(self, edit catalog: Catalog) -> Wall {
     }
   }
 
-  tiling = layout.divide(@width, @height, (x, y) => {
-    if holes.any(((a, b)) => (a - x).abs() <= 1 and (b - y).abs() <= 1) { return none }
-    some(limits.get((x, y)) else 8)
-  })
+  tiling = layout.divide(
+    @width,
+    @height,
+    (x, y) => not holes.any(((a, b)) => (a - x).abs() <= 1 and (b - y).abs() <= 1),
+    (x, y) => limits.get((x, y)) else 8,
+  )
 
   Wall(tiling, edit catalog, edit rng)
 }
@@ -48,7 +50,7 @@ pub fn drawn(rows: [Str]) -> Wall {
   var catalog = Catalog.new(), rng = random.new(0)
   width = layout.WallSize.of(rows[0].size) else panic("a row has tiles")
   height = layout.WallSize.of(rows.size) else panic("there are rows")
-  tiling = layout.divide(width, height, (x, y) => if rows[y][x] == '.' { none } else { 1 })
+  tiling = layout.divide(width, height, (x, y) => rows[y][x] != '.', (_, _) => 1)
   var wall = Wall(tiling, edit catalog, edit rng)
   for tile, mark in rows.join("").replace(".", "").bytes {
     wanted = wiring.corner_fans(1, if mark == '/' { 1 } else { 0 })

@@ -28,6 +28,8 @@ spec fn is_on_border(layout: Layout, spot: Spot) -> Bool {
 
 fn crossing_at(layout: Layout, opening: Opening) -> Crossing {
   require exists(layout, opening)
+  claim layout.tile_at(result.x, result.y) == opening.tile
+  claim result.spot() == spot_on_wall(layout, opening)
 
   // Half a cell inward from the opening is the middle of its cell.
   spot = spot_on_wall(layout, opening)
@@ -55,6 +57,7 @@ pub fn opening_after(layout: Layout, bend: Bend) -> Opening? {
 pub fn across(layout: Layout, opening: Opening) -> Opening? {
   require exists(layout, opening)
   spec bend = bend_from(layout, opening)
+  claim never panics
   claim (result is none) == is_on_border(layout, bend.end.spot())
   claim if result is some(partner) {
     exists(layout, partner)
@@ -92,6 +95,14 @@ pub proof fn partners_are_mutual(layout: Layout, opening: Opening) {
       and partner != opening
       and partner_of(layout, partner) == opening
       and bend_length(layout, partner) == bend_length(layout, opening)
+  }
+
+  if exists(layout, opening) and across(layout, opening) is some(partner) {
+    bend = bend_from(layout, opening)
+    prove crossing_at(layout, partner) == bend.end.reversed()
+    bends.is_same_from_either_end(layout, crossing_at(layout, opening))
+    prove bend_from(layout, partner) == bend.reversed()
+    prove opening_after(layout, bend.reversed()) == opening
   }
 }
 

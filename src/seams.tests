@@ -3,7 +3,7 @@ import ./samples
 
 test "a large tile's side meets two small tiles" {
   // Tile 0 is two cells wide, and tiles 1 and 2 are stacked to its right.
-  wall = layout.divide(3, 2, (_, _) => 2)
+  wall = layout.divide(3, 2, (_, _) => true, (_, _) => 2)
   expect across(wall, Opening { tile: 0, number: 2 }) == Opening { tile: 1, number: 3 }
   expect across(wall, Opening { tile: 0, number: 3 }) == Opening { tile: 2, number: 3 }
   expect across(wall, Opening { tile: 2, number: 3 }) == Opening { tile: 0, number: 3 }
@@ -11,7 +11,7 @@ test "a large tile's side meets two small tiles" {
 }
 
 test "only the openings on the border lack a partner, among tiles of all four sizes" {
-  wall = layout.divide(23, 15, (x, y) => if x == 9 and y == 2 { 1 } else { 8 })
+  wall = layout.divide(23, 15, (_, _) => true, (x, y) => if x == 9 and y == 2 { 1 } else { 8 })
   var unmatched = 0
   for tile, square in wall.squares {
     for number in 0..4 * square.size {

@@ -65,11 +65,38 @@ table largest_tile(level: Level) -> TileSize {
 }
 
 // Some of the cell's area is under an `x`.
+pub spec fn Sketch.is_under_x(self, width: Int, height: Int, x: Int, y: Int) -> Bool {
+  opaque
+  any row in 0..@rows.size {
+    any column in 0..@rows[0].size {
+      @rows[row][column] is none
+        and overlap(x, width, column, @rows[0].size)
+        and overlap(y, height, row, @rows.size)
+    }
+  }
+}
+
+// Along one side, the cell and the mark each start before the other ends.
+spec fn overlap(cell: Int, cells: Int, mark: Int, marks: Int) -> Bool {
+  cell * marks < (mark + 1) * cells and mark * cells < (cell + 1) * marks
+}
+
 pub fn Sketch.is_clear_at(self, width: WallSize, height: WallSize, x: Int, y: Int) -> Bool {
   require 0 <= x < width and 0 <= y < height
+  claim result == @is_under_x(width, height, x, y)
 
   across = span_of(x, width, @rows[0].size)
   down = span_of(y, height, @rows.size)
+  prove every row in 0..@rows.size {
+    if overlap(y, height, row, @rows.size) { down.first_mark() <= row <= down.last_mark() }
+  }
+
+  prove every column in 0..@rows[0].size {
+    if overlap(x, width, column, @rows[0].size) {
+      across.first_mark() <= column <= across.last_mark()
+    }
+  }
+
   any row in down.first_mark()..=down.last_mark() {
     any column in across.first_mark()..=across.last_mark() { @rows[row][column] is none }
   }
@@ -100,6 +127,11 @@ data Window { start: Int, end: Int, mark_width: Int }
 
 // Just the cell itself.
 fn span_of(cell: Int, cells: WallSize, marks: Int) -> Window {
+  proved require cell >= 0 and marks >= 1
+  claim every mark: Int {
+    (result.first_mark() <= mark <= result.last_mark()) == overlap(cell, cells, mark, marks)
+  }
+
   Window { start: 2 * marks * cell, end: 2 * marks * (cell + 1), mark_width: 2 * cells }
 }
 

@@ -1,24 +1,24 @@
 // Why going from detour to detour finds what walking along every pipe would.
 part of change
 
-// The walk from `first` keeps out of the tile for `steps` pipes. By then it has come back as the
-// detour says, or if there's none, it has run off the wall or gone too far.
+// The walk from `first`, which `exit` leads to, keeps out of that tile for `steps` pipes. By then
+// it has come back as the detour says, or if there's none, it has run off the wall or gone too far.
 spec fn is_detour_of(
   wall: Wall,
   min_loop: Int,
-  tile: Int,
+  exit: Opening,
   first: Opening,
   steps: Int,
   detour: Detour?,
 ) -> Bool {
+  length = bend_length(wall.layout, exit) + distance(wall, first, steps)
   steps >= 0
-    and avoids(wall, tile, first, steps)
+    and avoids(wall, exit.tile, first, steps)
     and if detour is some(found) {
-      reached(wall, first, steps) == Opening { tile, number: found.returns_at }
-        and distance(wall, first, steps) == found.length
+      reached(wall, first, steps) == Opening { ..exit, number: found.returns_at }
+        and length == found.length
     } else {
-      reached(wall, first, steps) is none
-        or distance(wall, first, steps) >= min_loop * units_per_cell
+      reached(wall, first, steps) is none or length >= min_loop * units_per_cell
     }
 }
 
@@ -26,7 +26,7 @@ spec fn is_detour(wall: Wall, min_loop: Int, exit: Opening, detour: Detour?) -> 
   opaque
   first = partner_of(wall.layout, exit) else return detour is none
   any steps: Steps {
-    is_detour_of(wall, min_loop, exit.tile, first, steps.count, detour)
+    is_detour_of(wall, min_loop, exit, first, steps.count, detour)
   }
 }
 
@@ -40,8 +40,8 @@ proof fn detour_is_kept(a: Wall, b: Wall, min_loop: Int, exit: Opening, detour: 
 
   if partner_of(a.layout, exit) is some(first) {
     prove every steps: Steps {
-      if is_detour_of(a, min_loop, exit.tile, first, steps.count, detour) {
-        is_detour_of(b, min_loop, exit.tile, first, steps.count, detour)
+      if is_detour_of(a, min_loop, exit, first, steps.count, detour) {
+        is_detour_of(b, min_loop, exit, first, steps.count, detour)
       }
     } by {
       walk_is_kept(a, b, exit.tile, first, steps.count)
@@ -153,7 +153,7 @@ proof fn takes_detour(
 ) {
   require is_on_way_after(wall, start, steps, entry, length) and entry.tile == start.tile
   require keeps_above(wall, start, steps + 1) and wall.onward(entry) == first
-  require is_detour_of(wall, min_loop, start.tile, first, more, detour)
+  require is_detour_of(wall, min_loop, wall.far_end(entry), first, more, detour)
   claim is_after_pass(wall, min_loop, start, entry, length, detour)
 
   end = Steps { count: steps + 1 + more }
@@ -197,7 +197,7 @@ proof fn passes_tile(
     prove not is_lowest(wall, min_loop, start)
   } else if wall.onward(entry) is some(first) {
     prove every more: Steps {
-      if is_detour_of(wall, min_loop, start.tile, first, more.count, detour) {
+      if is_detour_of(wall, min_loop, wall.far_end(entry), first, more.count, detour) {
         is_after_pass(wall, min_loop, start, entry, length, detour)
       }
     } by {

@@ -1,6 +1,28 @@
 // Why going through the cells in order never leaves a tile smaller than it could be.
 part of layout
 
+// No cell that has to stay bare has a tile, and all the others that come before (x, y) have one.
+spec fn are_settled(
+  owners: [List<Int>],
+  width: Int,
+  height: Int,
+  may_tile: fn(Int, Int) -> Bool,
+  has_bare_cells: Bool,
+  x: Int,
+  y: Int,
+) -> Bool {
+  is_grid(owners, width, height) and every row in 0..height {
+    every column in 0..width {
+      is_passed = row < y or row == y and column < x
+      if owners[row][column] != vacant {
+        may_tile(column, row)
+      } else {
+        not is_passed or has_bare_cells and not may_tile(column, row)
+      }
+    }
+  }
+}
+
 // If one of the square's cells is vacant, they all are. A tile on any of them would be at least as
 // large, and so would cover the whole square.
 proof fn still_free(

@@ -12,7 +12,7 @@ proof fn walks_path(wall: Wall, path: Path, steps: Int) {
     }
 
   claim distance(wall, path.entries[0], steps)
-    == path.entries[..steps].sum(entry => wall.span(entry))
+    == path.entries[..steps].sum(entry => wall.stride(entry))
 
   if steps > 0 { walks_path(wall, path, steps - 1) }
 }
@@ -50,13 +50,18 @@ proof fn starts_undersized(wall: Wall, min_loop: Int, path: Path) {
 
   (start, size) = (path.entries[0], path.entries.size)
   walks_path(wall, path, size)
-  prove distance(wall, start, size) == path.length
+  prove if path.is_loop { distance(wall, start, size) == path.length }
+  prove distance(wall, start, size) <= path.length
   prove every lap: Steps {
     if closes(wall, start, lap.count) {
       path.is_loop and path.length <= distance(wall, start, lap.count)
     }
   } by {
-    if lap.count < size { walks_path(wall, path, lap.count) }
+    if lap.count < size {
+      walks_path(wall, path, lap.count)
+    } else {
+      walks_add(wall, start, size, lap.count - size)
+    }
   }
 }
 
@@ -121,6 +126,8 @@ pub proof fn tracing_counts(wall: Wall, min_loop: Int, paths: [Path]) {
   claim every path in paths { path.length >= 0 }
   claim undersized_count(wall, min_loop)
     == paths.count(path => path.is_loop and path.length < min_loop * units_per_cell)
+
+  prove every path in paths { path.length >= 0 } by { starts_undersized(wall, min_loop, path) }
 
   starts = short_starts(paths, min_loop)
   lists_short_loops(wall, min_loop, paths, paths.size)
