@@ -127,5 +127,5 @@ pub proof fn is_same_from_either_end(layout: Layout, start: Crossing) {
   turns_back(start.turned().turned())
   bend = follow(layout, start)
   back = follow(layout, bend.end.reversed())
-  prove back.quarters == bend.quarters by { cases bend.quarters }
+  prove back.quarters == bend.quarters
 }

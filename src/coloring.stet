@@ -133,12 +133,7 @@ fn add_groups(edit neighbors: List<Set<Int>>, passing: Map<(Int, Int), List<Int>
   claim are_mutual(neighbors) and keeps_all(neighbors, old neighbors)
   claim every _, group in passing { are_all_noted(neighbors, group) }
 
-  for _, group in passing {
-    invariant are_mutual(neighbors) and keeps_all(neighbors, old neighbors)
-    invariant every cell, each in passing { _rest.has(cell) or are_all_noted(neighbors, each) }
-
-    add_group(edit neighbors, group)
-  }
+  for _, group in passing { add_group(edit neighbors, group) }
 }
 
 fn add_group(edit neighbors: List<Set<Int>>, group: [Int]) {
@@ -166,8 +161,6 @@ fn paths_in_margin(wall: Wall, rims: [List<Int>]) -> Map<(Int, Int), List<Int>> 
 
   var passing = Map<(Int, Int), List<Int>>()
   for tile, rim in rims {
-    invariant are_bends_listed(passing, wall, rims, tile, 0)
-
     for number, path in rim {
       invariant are_bends_listed(passing, wall, rims, tile, number)
 

@@ -87,15 +87,6 @@ pub fn Sketch.is_clear_at(self, width: WallSize, height: WallSize, x: Int, y: In
 
   across = span_of(x, width, @rows[0].size)
   down = span_of(y, height, @rows.size)
-  prove every row in 0..@rows.size {
-    if overlap(y, height, row, @rows.size) { down.first_mark() <= row <= down.last_mark() }
-  }
-
-  prove every column in 0..@rows[0].size {
-    if overlap(x, width, column, @rows[0].size) {
-      across.first_mark() <= column <= across.last_mark()
-    }
-  }
 
   any row in down.first_mark()..=down.last_mark() {
     any column in across.first_mark()..=across.last_mark() { @rows[row][column] is none }

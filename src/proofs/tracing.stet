@@ -31,7 +31,6 @@ proof fn leads_along_path(wall: Wall, path: Path, opening: Opening) {
   require is_whole(wall, path) and leads_to(wall, path.entries[0], opening)
   claim path.has(wall, opening)
 
-  pipes_have_two_ends(wall, opening)
   prove every steps: Steps {
     if reached(wall, path.entries[0], steps.count) is some(entry) { path.has(wall, entry) }
   } by {
@@ -50,8 +49,6 @@ proof fn starts_undersized(wall: Wall, min_loop: Int, path: Path) {
 
   (start, size) = (path.entries[0], path.entries.size)
   walks_path(wall, path, size)
-  prove if path.is_loop { distance(wall, start, size) == path.length }
-  prove distance(wall, start, size) <= path.length
   prove every lap: Steps {
     if closes(wall, start, lap.count) {
       path.is_loop and path.length <= distance(wall, start, lap.count)
