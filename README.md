@@ -10,7 +10,7 @@ Build it with `stet release`, which writes out/main.
     out/main maps/ring.txt --palette plaster --seed 4 -o ring.svg
     printf '..#\n.#.\n#..\n' | out/main - --width 48 --height 48 --min-loop 60 -o slope.svg
 
-A map is rows of equal length, of digits from 0 for calm to 9 for busy. `.` is 0, and `#` is 9. It's stretched or shrunk to fit the wall, so it can be of any size. Without one, you get maps/river.txt.
+A map is rows of equal length, of digits from 0 for calm to 9 for busy. `.` is 0, `#` is 9, and `x` is kept clear. It's stretched or shrunk to fit the wall, so it can be of any size. Without one, you get maps/river.txt.
 
 | Mark | 0 to 2 | 3 or 4 | 5 or 6 | 7 to 9 |
 |-|-|-|-|-|
@@ -22,27 +22,43 @@ A map is rows of equal length, of digits from 0 for calm to 9 for busy. `.` is 0
 | `--min-loop N` | 16 | Absorb loops that are shorter than N cells. 0 keeps them all. |
 | `--seed N` | 1 | Each seed gives another picture. |
 | `--palette NAME` | night | `night`, `plaster` or `lagoon`. |
+| `--clear X,Y,W,H` | | Keep a rectangle clear. It may be given many times. |
 | `-o FILE` | | Save the picture, and don't print it. |
 
-It says on standard error how many undersized loops it found, and how many are left. It exits with 1 for a mistake in the map, 2 for a wrong option, a wall that's too large or a map that can't be read, and 3 if the picture can't be written.
+It says on standard error how many undersized loops it found, how many are left, and how many cells it kept clear, if any. It exits with 1 for a mistake in the map, 2 for a wrong option, a wall that's too large, a rectangle that sticks out, a wall with no room for a tile or a map that can't be read, and 3 if the picture can't be written.
 
 A wall of a million cells takes about 2 seconds and up to 360 MB. A huge `--min-loop` is much slower, since it follows every path to its end: 14 seconds for 500 by 500, and over 3 minutes for 1,000 by 1,000.
 
+## Doors, windows and gables
+
+`--clear X,Y,W,H` keeps a rectangle clear. It starts X cells from the left and Y from the top, and is W wide and H high. Rectangles may overlap, but have to fit on the wall. This wall has a door and a window:
+
+    out/main --clear 10,24,12,24 --clear 44,12,22,16 -o house.svg
+
+For an odd shape, put `x` in the map. A cell is clear if any of its area is under an `x`, once the map is fitted to the wall. An `x` is neither calm nor busy, so only the other marks decide the tiles beside it. You can use both ways together, as for this gable with a door:
+
+    printf 'xxx..xxx\nxx.44.xx\nx.4##4.x\n.4####4.\n........\n' |
+      out/main - --width 48 --height 40 --clear 20,28,8,12 -o gable.svg
+
+A clear cell shows only the wall's color. The cells that touch it, by a side or a corner, are margin, and have no tiles. A pipe that enters the margin turns back in a bend of a quarter, a half or three quarters of a circle, so none stops there, and no paint comes within a third of a cell of what's clear. Clear cells count toward the limit on a wall's size.
+
 ## What's proved, and what isn't
 
-The proofs are about the wall as the program holds it: tiles, openings, pipes, paths and paints. They cover every run that finishes, and stop short of the curves' shapes and the SVG's text. The numbers are those of the rules in NOTES.md.
+The proofs are about the wall as the program holds it: tiles, openings, pipes, bends, paths and paints. They cover every run that finishes, and stop short of the curves' shapes and the SVG's text. The numbers are those of the rules in NOTES.md.
 
 **Proved**
-- (1) The wall that's drawn is of the size you asked for. Every cell is under exactly one tile, and no tile sticks out.
-- (2) Every opening inside the wall is in the same place as exactly one other, on another tile, and that's the one that is found across the seam. An opening on the border has none.
-- (2) Every path goes on through each seam that it comes to, until it closes or has both ends on the border. Every pipe is on exactly one path, once.
+- (1) The wall that's drawn is of the size you asked for. Every cell that's neither clear nor margin is under exactly one tile, no other cell is under any, and no tile sticks out. The clear cells are just those in a rectangle, or even partly under an `x`. Reading the rectangles and the map is only tested.
+- (2) An opening that faces a tile is in the same place as exactly one other, on that tile, and that's the one that is found across the seam. One that faces the margin has a bend, which circles its even corner until it comes to an opening or the border, and is the same from either end. An opening on the border has no partner.
+- (2) Every path goes on through each seam and bend that it comes to, until it closes or has both ends on the border. Every pipe is on exactly one path, once.
 - (3) Each tile joins all of its openings in pairs, and no two pairs interleave around its rim, which would force a crossing. For a rewiring, that's because it's checked on every call.
-- (4) Each path is given one paint, which isn't the wall's color or the paint of a path at the next opening on a tile's rim, or of one that was found to pass close inside a tile. Finding those close passes, and writing the paint on the path, are only tested.
-- (5) A tile is only changed if that leaves fewer undersized loops on the whole wall, and the counts of those found and left are right. src/loops.stet defines the count by walking along the pipes, apart from the code that counts. It takes each pipe's length as given, and measuring that is only tested.
+- (4) Each path is given one paint, which isn't the wall's color or the paint of a path at the next opening on a tile's rim, of one that bends through the same cell of the margin, or of one that was found to pass close inside a tile. Finding close passes inside a tile, and writing the paint on the path, are only tested.
+- (5) A tile is only changed if that leaves fewer undersized loops on the whole wall, and the counts of those found and left are right. src/loops.stet defines the count by walking along the pipes, apart from the code that counts. It counts bends too. It takes the length of each pipe and bend as given, and measuring those is only tested.
 - (5) Each change is counted once, as the turn or the rewiring that it was proposed as. Telling which it is, and printing the counts, are only tested.
-- (6) No tile is larger than any of its cells allows, and no larger tile that fits and sits at a multiple of its size could take its place. Working out from the map what a cell allows is only tested.
+- (6) No tile is larger than any of its cells allows, and no larger tile that fits, keeps out of the margin and sits at a multiple of its size could take its place. Working out from the map what a cell allows is only tested.
 - (7) The compiler checks that making the picture reads no clock, file or outside randomness.
-- (8, 9) A wall of more than 1,000,000 cells gets exit code 2, with no map read, nothing drawn, nothing on standard output and no file touched. Any other wall is drawn at its full size, unless something's wrong with the map or `--out`. Reading the size from the command line, and the refusal's words, are only tested.
+- (8, 9) A wall of more than 1,000,000 cells gets exit code 2, with no map read, nothing drawn, nothing on standard output and no file touched. Any other wall is drawn at its full size, unless something's wrong with `--clear`, the map or `--out`. Reading the size from the command line, and the refusal's words, are only tested.
+- (10) No tile touches a clear cell, and nor does the corner that a bend circles. That the paint stays in its tile, or within two thirds of a cell of that corner, is only tested.
+- A rectangle that sticks out, or a wall with no room for a tile, gets exit code 2, with nothing printed on standard output or saved. A wall is only said to have no room if every cell is clear or margin.
 
 **Checked on every run**
 - (3) A tile's curves are measured before they're used, and refused if two of its pipes would touch. It's proved that no pair of pipes skips that, but the measuring is only tested.
@@ -52,11 +68,12 @@ The proofs are about the wall as the program holds it: tiles, openings, pipes, p
 
 **Only tested**
 - (2, 3) The picture draws each opening in its place, its pipes never touch, and each path is one stroke that closes or ends at the border. The tests read the SVG back and measure it. They also try every curve that a tile can have, to see that it stays in its tile.
+- (2, 10) In the finished picture, the margin has just the bends that it should, and no paint is within a third of a cell of a rectangle or an `x`.
 - (4, 5, 6) In the finished picture, strokes that are side by side on a rim or pass close differ in color, the tiles are where the map asks for them, and the undersized loops are as many as were counted.
 - (5) If a turn or a rewiring of a tile would help, one is found, and it's the gentlest. Code that never changed a tile would pass the proofs.
-- (6) The map is read, and blended or averaged, as a slow model says. Turning it around turns what it asks for.
+- (6) The map is read, and blended or averaged, as a slow model says, with each `x` left out. Turning it around turns what it asks for.
 - (7) Each option reaches the picture, and a seed repeats it.
-- (9) Five walls, one of them of a million cells, give the pictures and the counts that they gave before there was a limit.
+- (9, 11) Five walls, one of them of a million cells, give the pictures and the counts that they gave before there was a limit, or a way to keep cells clear.
 - The picture has the wall's shape, at 24 pixels to a cell, and the wall's color fills it.
 - On the default wall with an all-calm map, over half of the pipe's length is in arcs with a radius of a cell or more, for seeds 1 to 20.
 - Each number in the line on standard error is the one that its words name, and a change that's called a turn does turn its tile.
