@@ -1,9 +1,9 @@
 // Walls for the other tests, and a slow model of the paths on them.
-import arrays
 import graph
 import math { pi }
 import random { Rng }
-import ./layout
+import ./curve { Point }
+import ./layout { Square }
 import ./pattern { Catalog, Pattern }
 import ./wall { Wall }
 import ./wiring { TileSize }
@@ -87,17 +87,18 @@ pub fn model_quarters(wall: Wall) -> List<Pipe> {
   quarters
 }
 
+fn place_of(square: Square, point: Point) -> (Int, Int) {
+  (pattern.to_units(point.x + F64(square.x)), pattern.to_units(point.y + F64(square.y)))
+}
+
 fn pipes_in_tiles(wall: Wall) -> List<Pipe> {
   var pipes = List<Pipe>()
   for tile, square in wall.layout.squares {
     for opening, partner in wall.patterns[tile].wiring.partners {
       if partner < opening { continue }
       curve = wall.patterns[tile].curves[opening]
-      ends = arrays.map(
-        [curve.pieces[0].start, curve.pieces[curve.pieces.size - 1].end],
-        end => (pattern.to_units(end.x + F64(square.x)), pattern.to_units(end.y + F64(square.y))),
-      )
-
+      (start, end) = (curve.pieces[0].start, curve.pieces[curve.pieces.size - 1].end)
+      ends = [place_of(square, start), place_of(square, end)]
       pipes.push(Pipe { ends, length: pattern.to_units(curve.length()) })
     }
   }
