@@ -1,7 +1,8 @@
 # Notes
 
 ## Open questions
-None.
+- May a bold pipe come closer than a third of a cell to what's clear? `--pipe-width` goes up to 50, but bends pass half a cell from a door or a window, so anything over 33 would break rule 10. That includes the 36 mm brush on 10 cm cells, which would leave 32 mm. For now the rule stands, and such a wall refuses the width.
+- May bold pipes touch? The smallest tile's arcs are 0.414 of a cell apart, so on most walls, the default one among them, anything over 41 would break rule 3. Rules 12 and 13 forbid thinning or moving them. For now the rule stands, and such a wall refuses the width.
 
 ## Rules that must always hold
 1. The tiles cover every cell that's neither clear nor margin, with no gap and no overlap, and they cover no other.
@@ -15,9 +16,12 @@ None.
 9. The limit changes nothing for a wall that's within it, of any shape: I get the same picture and the same counts as I did before there was one.
 10. No pipe's paint comes within a third of a cell of anything that I keep clear.
 11. With nothing kept clear, I get the same picture and the same counts as I did before anything could be.
+12. All the pipes in a picture have the width that I asked for.
+13. Changing the width never moves a path, or changes its color.
+14. Without `--pipe-width`, or with 32, I get the same picture and the same counts as I did before there was that option.
 
 ## Other rules
-- A loop is undersized if it's closed, and shorter than `--min-loop` cell widths, measured along the pipe. Its piece in each tile, and each quarter circle of a bend, is rounded to a thousandth of a cell.
+- A loop is undersized if it's closed, and shorter than `--min-loop` cell widths, measured along the middle of its pipe. Its piece in each tile, and each quarter circle of a bend, is rounded to a thousandth of a cell.
 - Pipes run off the border. Such a path isn't a loop, so it's left alone however short it is.
 - An undersized loop may stay if no turn of a single tile, or swap of ends between two of its pipes, lowers the count. Bends never change.
 - A huge `--min-loop` may be slow on a huge wall. README.md has the times.
@@ -32,5 +36,7 @@ None.
 - A map's blank lines, trailing spaces and byte-order mark are ignored.
 - A loop's smallest tiles are tried first. Of a tile's changes that would help, the one with the gentlest bends is taken.
 - A side of the wall that's outside 1 to 1,000,000 is reported as a wrong option, and not as a wall that's too large. A wall that's too large is reported ahead of any mistake in the map or in `--out`.
-- A `--clear` that can't be read is a wrong option, and so is one with a number too large for 64 bits. The first rectangle that sticks out is reported after a wall that's too large, and before the map is read. A wall with no room for a tile is reported last.
+- A `--clear` that can't be read is a wrong option, and so is one with a number too large for 64 bits. The first rectangle that sticks out is reported after a wall that's too large, and before the map is read. A wall with no room for a tile is reported after any mistake in the map or in `--out`.
+- A `--pipe-width` that isn't a whole number from 5 to 50 is a wrong option. Any other is refused only if this very picture would break rule 3 or 10 with it. That's reported last, with the widest that the picture can take.
+- Two stretches of one path mustn't touch either, and edges that just meet count as touching. Rule 10 is measured from the whole of a clear cell, even one that's only partly under an `x`.
 - `--out` is refused if it's the map's file, even if that's redirected to standard input. A saved picture is replaced whole or not at all.
