@@ -47,8 +47,7 @@ test "every curve goes smoothly from one opening to the other, and stays in its 
 }
 
 // Nothing measures two tiles' pipes against each other as the program runs, so this tries every
-// curve that a tile can have. It's given the whole clearance as its width, which is more than a
-// pipe's.
+// curve that a tile can have. It's given a width of 0.6, which is more than the widest pipe's.
 test "both edges of every pipe stay in its tile, so it can't touch one across a seam" {
   size = each(tile_sizes)
   roundness = each(roundnesses)
@@ -57,7 +56,7 @@ test "both edges of every pipe stay in its tile, so it can't touch one across a 
       for piece in between(size, first, second, roundness).pieces {
         for step in 0..=20 {
           distance = piece.length() * F64(step) / 20.0
-          sideways = right_of(piece.heading_at(distance)) * (clearance / 2.0)
+          sideways = right_of(piece.heading_at(distance)) * 0.3
           for edge in [piece.point_at(distance) + sideways, piece.point_at(distance) - sideways] {
             expect min(edge.x, edge.y) > -1e-6 and max(edge.x, edge.y) < F64(size) + 1e-6
           }

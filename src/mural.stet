@@ -2,6 +2,7 @@
 import random
 import ./absorb { Tally }
 import ./bends { Bend }
+import ./brush { PipeWidth }
 import ./change { MinLoop }
 import ./clearing { Clearing, Rectangle }
 import ./layout { WallSize, is_largest }
@@ -20,6 +21,7 @@ pub data Design {
   seed: Int,
   palette: Palette,
   clear: List<Rectangle> = [],
+  pipe_width: PipeWidth = brush.default_width,
 }
 
 pub data Mural { svg: Text, tiles: Int, paths: Int, undersized: Tally, clear_cells: Int }
@@ -59,11 +61,11 @@ pub fn paint(sketch: Sketch, design: Design) -> Mural uses nothing {
   require design.clear.all(rectangle => rectangle.fits(design.width, design.height))
 
   // The wall that's drawn is of the size that was asked for, and its tiles follow the map.
-  claim before svg.render(drawn, _, _) {
+  claim before svg.render(drawn, _, _, _) {
     drawn.layout.width == design.width and drawn.layout.height == design.height
   }
 
-  claim before svg.render(drawn, _, _) {
+  claim before svg.render(drawn, _, _, _) {
     any Clearing.new(_, _, _, _) returned kept {
       every square in drawn.layout.squares {
         is_largest(
@@ -84,7 +86,7 @@ pub fn paint(sketch: Sketch, design: Design) -> Mural uses nothing {
   }
 
   // Tiles cover the cells that are neither clear nor margin, and no others.
-  claim before svg.render(drawn, _, _) {
+  claim before svg.render(drawn, _, _, _) {
     every y in 0..design.height {
       every x in 0..design.width {
         drawn.layout.is_tiled(x, y) == has_room(sketch, design, x, y)
@@ -93,7 +95,7 @@ pub fn paint(sketch: Sketch, design: Design) -> Mural uses nothing {
   }
 
   // No bend passes through a clear cell, or circles a corner that's within a cell of one.
-  claim before svg.render(drawn, _, _) {
+  claim before svg.render(drawn, _, _, _) {
     every opening: Opening {
       if exists(drawn.layout, opening) {
         keeps_away(sketch, design, seams.bend_from(drawn.layout, opening))
@@ -108,7 +110,7 @@ pub fn paint(sketch: Sketch, design: Design) -> Mural uses nothing {
 
   // The loops that are said to be left are those of the wall in the picture.
   claim if succeeds {
-    any svg.render(drawn, _, _) returned picture {
+    any svg.render(drawn, _, _, _) returned picture {
       picture == result.svg and result.undersized.left == undersized_count(drawn, design.min_loop)
     }
   }
@@ -138,7 +140,7 @@ pub fn paint(sketch: Sketch, design: Design) -> Mural uses nothing {
   undersized = absorb.absorb(edit wall, design.min_loop, edit catalog, edit rng)
   traced = paths.trace(wall)
   Mural {
-    svg: svg.render(wall, traced, design.palette),
+    svg: svg.render(wall, traced, design.palette, design.pipe_width),
     tiles: wall.patterns.size,
     paths: traced.size,
     undersized,

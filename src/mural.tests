@@ -255,3 +255,15 @@ test "no paint comes within a third of a cell of what's kept clear, and no pipe 
     }
   }
 }
+
+test "the pipes' width is written once, and changes nothing else" (
+  job: Job,
+  pipe_width: PipeWidth,
+) {
+  Facade { map, design, .. } = job.facade()
+  usual = paint(map, design) catch NoRoom(_) { return }
+  picture = paint(map, Design { ..design, pipe_width })
+  svg = usual.svg.replace(`stroke-width="320"`, "stroke-width=\"{pipe_width}0\"")
+  expect picture == Mural { ..usual, svg }
+  expect svg.count("stroke-width") == 1 and attribute(svg, "stroke-width") == "{pipe_width}0"
+}

@@ -1,5 +1,6 @@
 // Writes the picture. Only numbers and this file's own constants go in, so nothing needs escaping.
 import ./bends { Bend }
+import ./brush { PipeWidth }
 import ./coloring { ColorCount, are_neighbors }
 import ./curve { Point }
 import ./layout { Square }
@@ -20,15 +21,11 @@ pub table Palette | background: Str | paints: [Str; 8] {
     | ["#19a7a0", "#f3ead3", "#3b7fc4", "#8fe0c8", "#ff8a65", "#86c5f0", "#e6c467", "#4f9d5d"]
 }
 
-// In cells. It's less than the clearance between center lines, so pipes never touch.
-const pipe_width = 0.32
-
-expect pipe_width < curve.clearance
-
 const pixels_per_cell = 24
 
-// Each path is a single element with a single stroke, so it can't change color on the way.
-pub fn render(wall: Wall, paths: [Path], palette: Palette) -> Text {
+// Each path is a single element with a single stroke, so it can't change color on the way. They
+// all take their width from one group.
+pub fn render(wall: Wall, paths: [Path], palette: Palette, pipe_width: PipeWidth) -> Text {
   proved require is_tracing(wall, paths)
 
   (width, height) = (wall.layout.width, wall.layout.height)
@@ -36,7 +33,7 @@ pub fn render(wall: Wall, paths: [Path], palette: Palette) -> Text {
   var svg = """
     <svg xmlns="http://www.w3.org/2000/svg" width="{width * pixels_per_cell}" height="{height * pixels_per_cell}" viewBox="0 0 {right} {bottom}">
     <rect width="{right}" height="{bottom}" fill="{palette.background}"/>
-    <g fill="none" stroke-width="{to_units(pipe_width)}" stroke-linejoin="round">
+    <g fill="none" stroke-width="{pipe_width * units_per_cell / 100}" stroke-linejoin="round">
 
     """
 

@@ -86,7 +86,7 @@ fn middle_of(quarter: Pipe) -> Point {
 }
 
 fn expect_sound_picture(wall: Wall) {
-  svg = render(wall, paths.trace(wall), :night)
+  svg = render(wall, paths.trace(wall), :night, 32)
   strokes = read_strokes(svg)
   expect_no_touching(strokes, attribute(svg, "stroke-width").to_float() else panic("no width"))
 
@@ -118,7 +118,7 @@ fn expect_sound_picture(wall: Wall) {
 
 test "a picture of one tile" {
   wall = samples.drawn(["/"])
-  expect render(wall, paths.trace(wall), :plaster) == """
+  expect render(wall, paths.trace(wall), :plaster, 32) == """
     <svg xmlns="http://www.w3.org/2000/svg" width="24" height="24" viewBox="0 0 1000 1000">
     <rect width="1000" height="1000" fill="#f4ecdc"/>
     <g fill="none" stroke-width="320" stroke-linejoin="round">
@@ -133,7 +133,7 @@ test "a picture of one tile" {
 test "a path is one stroke with its bends, even those that take it to the border" {
   wall = samples.drawn(["./"])
   strokes =
-    render(wall, paths.trace(wall), :plaster).lines().filter(line => line.starts_with("<path"))
+    render(wall, paths.trace(wall), :plaster, 32).lines().filter(line => line.starts_with("<path"))
   expect strokes.map(line => attribute(line, "d")) == [
     "M1500,0 A500,500,0,0,1,1000,500 A500,500,0,0,0,500,1000",
     "M2000,500 A500,500,0,0,0,1500,1000",
@@ -160,7 +160,7 @@ test "strokes that come close differ in color, however their tiles are wired" (s
     wall.replace(tile, samples.any_pattern(size, edit catalog, edit rng))
   }
 
-  expect find_clash(read_strokes(render(wall, paths.trace(wall), :night))) is none
+  expect find_clash(read_strokes(render(wall, paths.trace(wall), :night, 32))) is none
 }
 
 test "a palette's paints differ from each other and from the wall" {
