@@ -1,5 +1,6 @@
 // The cells that are kept clear, and the margin around them.
 import ./layout { WallSize }
+import ./rim { Spot }
 import ./sketch { Sketch }
 
 type Offset = Int where it >= 0
@@ -90,6 +91,13 @@ pub fn Clearing.has_room_at(self, x: Int, y: Int) -> Bool {
 
   0 <= x < @width and 0 <= y < @height and every row in y - 1..=y + 1 {
     every column in x - 1..=x + 1 { not @is_clear(column, row) }
+  }
+}
+
+// Some clear cell is at most half a cell from the spot, both across and down.
+pub fn Clearing.is_within_half_cell(self, spot: Spot) -> Bool {
+  any y in spot.y.floor_div(2) - 1..=spot.y.ceil_div(2) {
+    any x in spot.x.floor_div(2) - 1..=spot.x.ceil_div(2) { @is_clear(x, y) }
   }
 }
 

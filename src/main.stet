@@ -2,6 +2,7 @@
 import cli
 import io
 import system
+import ./brush { PipeWidth, TooWide }
 import ./change { MinLoop }
 import ./clearing { Rectangle }
 import ./layout { WallSize }
@@ -61,6 +62,11 @@ fn summary(mural: Mural) -> Text {
   line = "{parts.join(", ")} found, {tally.left.with_commas()} left after {turns} and {rewirings}"
   if mural.clear_cells == 0 { return line }
   "{line}; {mural.clear_cells.with_noun("cell", "cells")} kept clear"
+}
+
+fn too_wide_message(pipe_width: PipeWidth, refusal: TooWide) -> Text {
+  problem = "--pipe-width {pipe_width} is too wide for this picture"
+  "{problem}, since {refusal.harm.description}; it may be 5 to {refusal.widest}"
 }
 
 fn report(exit_code: u8, message: Str) -> u8 {
@@ -138,8 +144,11 @@ fn run(options: Options) -> u8 {
     clear: options.clear,
   }
 
-  picture = mural.paint(map, design) catch mural.NoRoom(_) {
-    return report(2, "no room is left for a tile")
+  picture = mural.paint(map, design) catch e {
+    return match e {
+      mural.NoRoom(_) => report(2, "no room is left for a tile")
+      TooWide(refusal) => report(2, too_wide_message(design.pipe_width, refusal))
+    }
   }
 
   io.save_or_print(options.out?.path(), add => add(picture.svg)) catch e {

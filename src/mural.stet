@@ -138,6 +138,8 @@ pub fn paint(sketch: Sketch, design: Design) -> Mural uses nothing {
 
   var wall = Wall(tiling, edit catalog, edit rng)
   undersized = absorb.absorb(edit wall, design.min_loop, edit catalog, edit rng)
+  brush.check_width(wall, kept, design.pipe_width)
+
   traced = paths.trace(wall)
   Mural {
     svg: svg.render(wall, traced, design.palette, design.pipe_width),

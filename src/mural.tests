@@ -1,5 +1,6 @@
 // These tests go from a map to the finished picture, and look for the rules in what's written.
 import vectors { vec2 }
+import ./brush { TooWide }
 import ./curve { Point }
 import ./layout { Square }
 import ./samples { Side }
@@ -235,18 +236,29 @@ test "tiles cover just what's neither clear nor margin, and the counts are true"
   expect picture.clear_cells == cells.count(((x, y)) => model_is_clear(map, design, x, y))
 }
 
+// Tries the widest pipes of all, and then the widest that the refusal offers.
+fn paint_boldest(map: Sketch, design: Design) -> Mural {
+  paint(map, Design { ..design, pipe_width: 50 }) catch TooWide(refusal) {
+    paint(map, Design { ..design, pipe_width: refusal.widest })
+  }
+}
+
+// No paint is within a third of a cell of any of the areas.
+fn keeps_off(svg: Str, areas: [Area]) -> Bool {
+  pipe_width = attribute(svg, "stroke-width").to_float() else panic("no width")
+  points = read_strokes(svg).flat_map(stroke => stroke.points)
+  areas.all(area => points.all(point => area.distance_to(point) - pipe_width / 2.0 > 1000.0 / 3.0))
+}
+
 test "no paint comes within a third of a cell of what's kept clear, and no pipe stops there" (
   job: Job,
 ) {
   Facade { map, design, kept } = job.facade()
   picture = paint(map, design) catch NoRoom(_) { return }
-  pipe_width = attribute(picture.svg, "stroke-width").to_float() else panic("no width")
+  expect keeps_off(picture.svg, kept) and keeps_off(paint_boldest(map, design).svg, kept)
+
   (right, bottom) = (1000.0 * F64(job.width), 1000.0 * F64(job.height))
   for stroke in read_strokes(picture.svg) {
-    for area in kept {
-      expect stroke.points.all(point => area.distance_to(point) - pipe_width / 2.0 > 1000.0 / 3.0)
-    }
-
     ends = [stroke.points[0], stroke.points[stroke.points.size - 1]]
     if stroke.is_closed {
       expect ends[0] == ends[1]
@@ -256,14 +268,60 @@ test "no paint comes within a third of a cell of what's kept clear, and no pipe 
   }
 }
 
+fn widened(svg: Str, pipe_width: Int) -> Text {
+  svg.replace(`stroke-width="320"`, "stroke-width=\"{pipe_width}0\"")
+}
+
 test "the pipes' width is written once, and changes nothing else" (
   job: Job,
   pipe_width: PipeWidth,
 ) {
   Facade { map, design, .. } = job.facade()
   usual = paint(map, design) catch NoRoom(_) { return }
-  picture = paint(map, Design { ..design, pipe_width })
-  svg = usual.svg.replace(`stroke-width="320"`, "stroke-width=\"{pipe_width}0\"")
+  picture = paint(map, Design { ..design, pipe_width }) catch TooWide(refusal) {
+    expect 33 <= refusal.widest < pipe_width
+    return
+  }
+
+  svg = widened(usual.svg, pipe_width)
   expect picture == Mural { ..usual, svg }
   expect svg.count("stroke-width") == 1 and attribute(svg, "stroke-width") == "{pipe_width}0"
+}
+
+test "a bend that passes half a cell from what's clear may be 33 wide, and no more" {
+  map = sketch.parse(each("..x", "x..", ".\n.\nx", "x\n.\n."))
+  design = Design { width: 3, height: 3, min_loop: 0, seed: 1, palette: :night, pipe_width: 33 }
+  expect paint(map, design).svg.contains(`stroke-width="330"`)
+  expect paint(map, Design { ..design, pipe_width: each(34, 36, 50) }) fails TooWide {
+    harm: :crowding,
+    widest: 33,
+  }
+}
+
+test "a wall whose bends all turn away from what's clear may have wider pipes" {
+  design = Design { width: 3, height: 3, min_loop: 0, seed: 1, palette: :night, pipe_width: 41 }
+  expect paint(sketch.parse("...\nx..\nxx."), design).svg.contains(`stroke-width="410"`)
+}
+
+test "on every wall of 3 by 3, a width is refused just if it would crowd what's clear" {
+  crosses = each(0..512)
+  var text = "", kept = List<Area>()
+  for cell in 0..9 {
+    is_crossed = (crosses >> cell) % 2 == 1
+    low = vec2(F64(cell % 3), F64(cell / 3)) * 1000.0
+    if is_crossed { kept.push(Area { low, high: low + vec2(1000.0, 1000.0) }) }
+    text.add(if is_crossed { "x" } else { "." })
+    if cell % 3 == 2 { text.add("\n") }
+  }
+
+  map = sketch.parse(text)
+  design = Design { width: 3, height: 3, min_loop: 0, seed: 1, palette: :night }
+  usual = paint(map, design) catch NoRoom(_) { return }
+  bold = Design { ..design, pipe_width: 34 }
+  if keeps_off(widened(usual.svg, 34), kept) {
+    expect paint(map, bold).svg == widened(usual.svg, 34)
+    expect keeps_off(widened(usual.svg, 50), kept)
+  } else {
+    expect paint(map, bold) fails TooWide { harm: :crowding, widest: 33 }
+  }
 }
