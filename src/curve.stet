@@ -110,18 +110,51 @@ fn Piece.point_at(self, distance: F64) -> Point {
   bend.center + rotated(@start - bend.center, bend.sign() * distance / bend.radius)
 }
 
+// A ray from the center of the piece's bend passes between its ends.
+fn Piece.sweeps(self, bend: Bend, outward: Point) -> Bool {
+  is_past_start = bend.sign() * (@start - bend.center).cross(outward) > 0.0
+  is_before_end = bend.sign() * outward.cross(@end - bend.center) > 0.0
+  is_past_start and is_before_end
+}
+
 fn Piece.distance_to(self, point: Point) -> F64 {
   if @bend is some(bend) {
     outward = point - bend.center
-    is_past_start = bend.sign() * (@start - bend.center).cross(outward) > 0.0
-    is_before_end = bend.sign() * outward.cross(@end - bend.center) > 0.0
-    if is_past_start and is_before_end { return (outward.length() - bend.radius).abs() }
+    if @sweeps(bend, outward) { return (outward.length() - bend.radius).abs() }
     return min((point - @start).length(), (point - @end).length())
   }
 
   run = @end - @start
   nearest = ((point - @start).dot(run) / run.length_squared()).clamp(0.0, 1.0)
   (point - @start.mix(@end, nearest)).length()
+}
+
+// Two pieces that don't cross are closest at an end of one, or else along a line that's at right
+// angles to both, and so goes through the center of a bend. This tries such points of this piece.
+fn Piece.approach_to(self, other: Piece) -> F64 {
+  var least = min(other.distance_to(@start), other.distance_to(@end))
+  bend = @bend else return least
+  normal = other.bend.map(far => far.center - bend.center) else right_of(other.end - other.start)
+  for outward in [normal, normal * -1.0] {
+    if @sweeps(bend, outward) {
+      point = bend.center + outward * (bend.radius / outward.length())
+      least = min(least, other.distance_to(point))
+    }
+  }
+
+  least
+}
+
+// Returns how close two curves come. They mustn't cross.
+pub fn Curve.gap_to(self, other: Curve) -> F64 {
+  var least = F64.infinity()
+  for piece in @pieces {
+    for other_piece in other.pieces {
+      least = min(least, min(piece.approach_to(other_piece), other_piece.approach_to(piece)))
+    }
+  }
+
+  least
 }
 
 // The center lines of two pipes stay at least this far apart.
@@ -176,4 +209,27 @@ pub fn Curve.reversed(self) -> Curve {
   })
 
   Curve { pieces }
+}
+
+// Returns the curve as a picture has it, which gives each piece's ends in whole units. An arc keeps
+// its radius, so its center moves with them.
+pub fn Curve.rounded(self, units_per_cell: Int) -> Curve {
+  scale = F64(units_per_cell)
+  pieces = @pieces.map(piece => {
+    (start, end) = (rounded_point(piece.start, scale), rounded_point(piece.end, scale))
+    Piece { start, end, bend: piece.bend.map(bend => bend.through(start, end)) }
+  })
+
+  Curve { pieces }
+}
+
+fn rounded_point(point: Point, scale: F64) -> Point {
+  vec2((point.x * scale).round() / scale, (point.y * scale).round() / scale)
+}
+
+// Moves the bend so that it goes from one point to the other.
+fn Bend.through(self, start: Point, end: Point) -> Bend {
+  half = (end - start) * 0.5
+  reach = (@radius.powi(2) / half.length_squared() - 1.0).sqrt()
+  Bend { ..self, center: start + half + right_of(half) * (@sign() * reach) }
 }

@@ -1,5 +1,7 @@
 import math { pi }
-import ./pattern { roundnesses }
+import random
+import ./pattern { Catalog, roundnesses }
+import ./samples
 import ./wiring { tile_sizes }
 
 fn is_near(a: Point, b: Point) -> Bool { (a - b).length() < 1e-4 }
@@ -91,4 +93,45 @@ test "the clearance and nearness tests agree with comparing many points" (
 
   if first.keeps_clear_of(second) { expect nearest >= 0.39 } else { expect nearest < 0.46 }
   if first.comes_near(second) { expect nearest < 0.99 } else { expect nearest >= 0.94 }
+}
+
+test "the gaps between facing arcs, nested arcs, and a U-turn and a straight run" {
+  expect (between(1, 0, 3, 1.0).gap_to(between(1, 1, 2, 1.0)) - (2.0.sqrt() - 1.0)).abs() < 1e-9
+  expect (between(2, 0, 7, 1.0).gap_to(between(2, 1, 6, 1.0)) - 1.0).abs() < 1e-9
+  expect (between(4, 0, 2, 1.0).gap_to(between(4, 5, 14, 1.0)) - 0.5).abs() < 1e-9
+}
+
+test "the gap between two of a tile's pipes agrees with comparing many points" (
+  size: TileSize,
+  seed: u16,
+) {
+  var catalog = Catalog.new(), rng = random.new(seed)
+  tile = samples.any_pattern(size, edit catalog, edit rng)
+  chosen = rng.below(4 * size)
+  points = tile.curves[chosen].samples()
+  for opening, other in tile.curves {
+    partner = tile.wiring.partners[opening]
+    if partner < opening or chosen == opening or chosen == partner { continue }
+
+    var nearest = F64.infinity()
+    for other_point in other.samples() {
+      for point in points { nearest = min(nearest, (point - other_point).length()) }
+    }
+
+    expect nearest - 0.03 < tile.curves[chosen].gap_to(other) < nearest + 1e-9
+  }
+}
+
+test "rounding a curve moves no part of it by as much as a unit" {
+  size = each(tile_sizes)
+  roundness = each(roundnesses)
+  for second in 0..4 * size {
+    for first in 0..second {
+      exact = between(size, first, second, roundness)
+      rounded = exact.rounded(1000)
+      expect rounded.pieces.all(piece => is_near(piece.point_at(piece.length()), piece.end))
+      points = exact.samples()
+      for index, point in rounded.samples() { expect (point - points[index]).length() < 0.001 }
+    }
+  }
 }
