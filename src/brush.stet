@@ -1,8 +1,9 @@
 // How wide the pipes are painted. The paths are laid out without regard to it, so a width that they
 // leave no room for has to be refused.
-import ./bends { Crossing }
 import ./clearing { Clearing }
+import ./curve { Curve }
 import ./layout { Layout }
+import ./pattern { Pattern, units_per_cell }
 import ./seams { Opening }
 import ./wall { Wall }
 
@@ -16,6 +17,7 @@ const widest_beside_clear = 33
 
 pub table Harm | description: Str {
   crowding     | "paint would come within a third of a cell of what's kept clear"
+  touching     | "pipes would touch"
 }
 
 // `widest` is the most that the picture can take.
@@ -24,22 +26,53 @@ pub data TooWide { harm: Harm, widest: Int }
 pub fn check_width(wall: Wall, kept: Clearing, pipe_width: PipeWidth) {
   if pipe_width <= widest_beside_clear { return }
 
-  // A quarter circle is over 0.9 from any clear cell, unless one of its ends is half a cell away.
-  ends = quarter_ends(wall.layout)
-  if ends.any(end => kept.is_within_half_cell(end.spot())) {
+  if has_bend_beside_clear(wall.layout, kept) {
     fail TooWide { harm: :crowding, widest: widest_beside_clear }
   }
+
+  // Paint stays in its own tile, or its own cell of the margin. Two bends only share a cell beside
+  // one of the smallest tiles, whose own arcs are just as close, so it's enough to measure tiles.
+  widest = widest_in_tiles(wall, pipe_width)
+  if widest < pipe_width { fail TooWide { harm: :touching, widest } }
 }
 
-// Returns where each quarter circle in the margin ends, going from any tile that it's joined to.
-fn quarter_ends(layout: Layout) -> List<Crossing> {
-  var ends = List<Crossing>()
+// A quarter circle is over 0.9 from any clear cell, unless one of its ends is half a cell away.
+fn has_bend_beside_clear(layout: Layout, kept: Clearing) -> Bool {
   for tile, square in layout.squares {
     for number in 0..4 * square.size {
       bend = seams.bend_from(layout, Opening { tile, number })
-      for quarters in 1..=bend.quarters { ends.push(bend.start.after(quarters)) }
+      for quarters in 1..=bend.quarters {
+        if kept.is_within_half_cell(bend.start.after(quarters).spot()) { return true }
+      }
     }
   }
 
-  ends
+  false
+}
+
+// Returns the greatest width, up to `limit`, at which no two pipes in a tile touch.
+fn widest_in_tiles(wall: Wall, limit: Int) -> Int {
+  var widest = limit
+  for tile in wall.patterns { widest = widest_in(tile, widest) }
+  widest
+}
+
+fn widest_in(tile: Pattern, limit: Int) -> Int {
+  var widest = limit
+  partners = tile.wiring.partners
+  for b in 0..partners.size {
+    for a in 0..b {
+      if a < partners[a] and b < partners[b] {  // Each pipe is taken from its lower end.
+        widest = min(widest, widest_between(tile.curves[a], tile.curves[b]))
+      }
+    }
+  }
+
+  widest
+}
+
+// Pipes whose edges just meet do touch, so this is 49 if their middles are half a cell apart.
+fn widest_between(first: Curve, second: Curve) -> Int {
+  gap = first.rounded(units_per_cell).gap_to(second.rounded(units_per_cell))
+  (100.0 * (gap - curve.negligible)).floor().to_int() else panic("a gap in a tile is finite")
 }

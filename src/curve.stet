@@ -11,7 +11,7 @@ pub type Point = Vec2<F64>
 const tightest_radius = 0.5
 
 // Anything shorter than this is a rounding error.
-const negligible = 1e-6
+pub const negligible = 1e-6
 
 // An arc of a quarter turn at most.
 pub data Bend { center: Point, radius: F64, is_clockwise: Bool }

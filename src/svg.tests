@@ -1,10 +1,14 @@
 // These tests read the SVG back and measure it, without the geometry that drew it.
 import random
 import vectors { vec2 }
+import ./brush { TooWide }
+import ./clearing { Clearing }
 import ./pattern { Catalog }
 import ./samples { Pipe, Sample }
 import ./strokes { Stroke, attribute, read_strokes, spacing }
+import ./wiring { TileSize }
 import ./absorb
+import ./sketch
 
 fn bucket_of(point: Point, size: F64) -> (Int, Int) {
   x = (point.x / size).floor().to_int() else panic("not a number")
@@ -12,10 +16,13 @@ fn bucket_of(point: Point, size: F64) -> (Int, Int) {
   (x, y)
 }
 
-// Fails if two points are within a pipe's width, unless they're close along the same pipe. The
-// width is widened by what could hide between the points.
+// The width is widened by what could hide between the points.
 fn expect_no_touching(strokes: [Stroke], width: F64) {
-  reach = (width * width + spacing * spacing).sqrt()
+  expect find_pass(strokes, (width * width + spacing * spacing).sqrt()) is none
+}
+
+// Returns a place where two points are within reach, and aren't just close along the same pipe.
+fn find_pass(strokes: [Stroke], reach: F64) -> Point? {
   var buckets = Map<(Int, Int), List<(Int, Int)>>()
   for index, stroke in strokes {
     for step, point in stroke.points {
@@ -25,14 +32,16 @@ fn expect_no_touching(strokes: [Stroke], width: F64) {
         for (other, other_step) in bucket {
           if (strokes[other].points[other_step] - point).length() >= reach { continue }
           along = step - other_step
-          expect other == index
-            and (along < 16 or stroke.is_closed and stroke.points.size - along < 16)
+          is_close_along = along < 16 or stroke.is_closed and stroke.points.size - along < 16
+          if other != index or not is_close_along { return point }
         }
       }
 
       buckets.get_or_insert((x, y), []).push((index, step))
     }
   }
+
+  none
 }
 
 // Returns a place where two strokes of one color come within 0.93 of a cell, with no third between.
@@ -161,6 +170,40 @@ test "strokes that come close differ in color, however their tiles are wired" (s
   }
 
   expect find_clash(read_strokes(render(wall, paths.trace(wall), :night, 32))) is none
+}
+
+// Comparing points may make a gap seem up to 3 units wider than it is.
+fn expect_widest_just_fits(wall: Wall) {
+  nothing = Clearing(wall.layout.width, wall.layout.height, [], sketch.parse("."))
+  var widest: PipeWidth = 50
+  brush.check_width(wall, nothing, 50) catch TooWide(refusal) { widest = refusal.widest }
+  brush.check_width(wall, nothing, widest)
+
+  strokes = read_strokes(render(wall, paths.trace(wall), :night, widest))
+  expect find_pass(strokes, 10.0 * F64(widest)) is none
+  expect widest == 50 or find_pass(strokes, 10.0 * F64(widest + 1) + 3.0) is not none
+}
+
+test "the widest pipes that are allowed don't touch, and any wider would" (sample: Sample) {
+  var catalog = Catalog.new()
+  expect_widest_just_fits(sample.wall(edit catalog))
+}
+
+// The smallest tiles would set the same limit every time, so these walls have tiles of one size.
+test "that holds however a few tiles are wired, with bends around those that are left out" (
+  size: TileSize,
+  is_tiled: [Bool; 4],
+  seed: u16,
+) {
+  var catalog = Catalog.new(), rng = random.new(seed)
+  tiling =
+    layout.divide(2 * size, 2 * size, (x, y) => is_tiled[x / size + y / size * 2], (_, _) => size)
+  var wall = Wall(tiling, edit catalog, edit rng)
+  for tile in 0..wall.patterns.size {
+    wall.replace(tile, samples.any_pattern(size, edit catalog, edit rng))
+  }
+
+  expect_widest_just_fits(wall)
 }
 
 test "a palette's paints differ from each other and from the wall" {
