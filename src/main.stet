@@ -14,11 +14,27 @@ const default_map: Str = embed "../maps/river.txt"
 
 const max_cells = 1_000_000
 
+// With a type of its own, anything that isn't a width gets a message with the range in it.
+data PipeWidthOption { hundredths: PipeWidth = brush.default_width }
+
+PipeWidthOption is Shown {
+  fn text(self) -> Text { "{@hundredths}" }
+}
+
+PipeWidthOption is FromText {
+  misfit = "must be a whole number from 5 to 50, in hundredths of a cell"
+
+  fn read(text: Str) -> PipeWidthOption? {
+    PipeWidthOption { hundredths: try PipeWidth.of(try text.to_int()) }
+  }
+}
+
 // Draws a wall of winding pipes that never cross, as SVG. A map is rows of digits, from 0 or '.'
 // for calm to 9 or '#' for busy, and is stretched over the wall. The wall may have at most
 // 1,000,000 cells, counted as width times height. To keep a door or a window clear, give --clear
 // for each rectangle, or put 'x' in the map, which clears every cell that's even partly under it.
-// Pipes turn back in a margin of one cell around what's clear.
+// Pipes turn back in a margin of one cell around what's clear. A --pipe-width is refused if pipes
+// would touch, or come within a third of a cell of what's clear. Up to 33 always fits.
 data Options {
   map: cli.FileOrDash?,       // the map, or - for standard input. Without one, it draws a river
   out: cli.File?,             // save the picture here, and don't print it
@@ -28,10 +44,17 @@ data Options {
   seed: Int = 1,              // each seed gives another picture
   palette: Palette = :night,  // the colors
   clear: List<Rectangle>,     // keep clear W by H cells, X from the left and Y from the top
+
+  // the pipes' width, in hundredths of a cell (5 to 50)
+  pipe_width: PipeWidthOption = PipeWidthOption {},
 }
 
 Options is cli.Cli {
-  map as "MAP", out as "-o --out", palette as "--palette", clear as "--clear X,Y,W,H"
+  map as "MAP",
+  out as "-o --out",
+  palette as "--palette",
+  clear as "--clear X,Y,W,H",
+  pipe_width as "--pipe-width N"
 }
 
 fn read_sketch(map: cli.FileOrDash?) -> Sketch {
@@ -142,6 +165,7 @@ fn run(options: Options) -> u8 {
     seed: options.seed,
     palette: options.palette,
     clear: options.clear,
+    pipe_width: options.pipe_width.hundredths,
   }
 
   picture = mural.paint(map, design) catch e {

@@ -36,6 +36,25 @@ awk 'BEGIN {
 }' > vents
 draw_around vents 62,500
 
+# Takes the widest pipes that fit, and the options. Only the width may differ from wall.svg.
+widen() {
+  widest=$1
+  shift
+  code=0
+  "$PROGRAM" "$@" --pipe-width 50 > printed 2> refusal || code=$?
+  test "$code" = 2
+  test ! -s printed
+  grep -q "it may be 5 to $widest$" refusal
+
+  "$PROGRAM" "$@" --pipe-width "$widest" -o bold.svg 2> bold_summary
+  sed "3s/stroke-width=\"320\"/stroke-width=\"${widest}0\"/" wall.svg | cmp - bold.svg
+  cmp summary bold_summary
+}
+
+widen 33 vents --width 1000 --height 1000
+draw 1000 1000
+widen 41 --width 1000 --height 1000
+
 # These thousand rectangles overlap, and together they're 599 by 509 cells.
 echo '#4.' > slope
 draw_around slope 304,891 $(awk 'BEGIN {

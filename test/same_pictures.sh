@@ -19,3 +19,4 @@ same '749862823 69970' '0123456789' --width 67 --height 29 --seed 5 --palette la
 same '1981113783 88138' '#' --width 40 --height 40 --min-loop 1000000
 same '3734250386 53462' '.' --seed 19 --palette plaster
 same '3231728242 34443329' '#4.' --width 1000 --height 1000
+same '1561160632 121697' '' --pipe-width 32
