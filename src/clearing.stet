@@ -94,11 +94,38 @@ pub fn Clearing.has_room_at(self, x: Int, y: Int) -> Bool {
   }
 }
 
+// How far the spot is from the cell (x, y), across or down, whichever is more.
+pub spec fn half_cells_apart(spot: Spot, x: Int, y: Int) -> Int {
+  max((spot.x - (2 * x + 1)).abs(), (spot.y - (2 * y + 1)).abs()) - 1
+}
+
 // Some clear cell is at most half a cell from the spot, both across and down.
 pub fn Clearing.is_within_half_cell(self, spot: Spot) -> Bool {
-  any y in spot.y.floor_div(2) - 1..=spot.y.ceil_div(2) {
-    any x in spot.x.floor_div(2) - 1..=spot.x.ceil_div(2) { @is_clear(x, y) }
+  claim result == any y in 0..@height {
+    any x in 0..@width { @is_clear(x, y) and half_cells_apart(spot, x, y) <= 1 }
   }
+
+  (left, right) = (spot.x.floor_div(2) - 1, spot.x.ceil_div(2))
+  (top, bottom) = (spot.y.floor_div(2) - 1, spot.y.ceil_div(2))
+  prove every y in 0..@height {
+    every x in 0..@width {
+      (half_cells_apart(spot, x, y) <= 1) == (left <= x <= right and top <= y <= bottom)
+    }
+  }
+
+  for y in top..bottom + 1 {
+    invariant every row in top..y {
+      every column in left..=right { not @is_clear(column, row) }
+    }
+
+    for x in left..right + 1 {
+      invariant every column in left..x { not @is_clear(column, y) }
+
+      if @is_clear(x, y) { return true }
+    }
+  }
+
+  false
 }
 
 pub fn Clearing.count(self) -> Int { @cells.count(is_clear => is_clear) }

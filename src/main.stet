@@ -115,7 +115,7 @@ fn run(options: Options) -> u8 {
   claim never uses Stdin except [read_sketch]
   claim never uses Stdout except [io.save_or_print]
 
-  // Any other wall is drawn, at its full size, unless something's wrong with --clear, the map
+  // Any other wall is laid out, at its full size, unless something's wrong with --clear, the map
   // or --out.
   claim if options.width * options.height <= 1_000_000 {
     mural.paint called
@@ -129,9 +129,11 @@ fn run(options: Options) -> u8 {
     design.width == options.width
       and design.height == options.height
       and design.clear == options.clear
+      and design.pipe_width == options.pipe_width.hundredths
   }
 
-  // A rectangle that sticks out, or a wall with no room for a tile, leaves the picture alone too.
+  // A rectangle that sticks out, or a wall with no room for a tile or for such wide pipes, leaves
+  // the picture alone too.
   claim if mural.paint failed
       or not options.clear.all(rectangle => rectangle.fits(options.width, options.height)) {
     result == 2 and io.save_or_print never called

@@ -2,9 +2,9 @@
 import random
 import ./absorb { Tally }
 import ./bends { Bend }
-import ./brush { PipeWidth }
+import ./brush { PipeWidth, TooWide }
 import ./change { MinLoop }
-import ./clearing { Clearing, Rectangle }
+import ./clearing { Clearing, Rectangle, half_cells_apart }
 import ./layout { WallSize, is_largest }
 import ./loops { undersized_count }
 import ./pattern { Catalog }
@@ -57,6 +57,20 @@ spec fn keeps_away(sketch: Sketch, design: Design, bend: Bend) -> Bool {
   }
 }
 
+// Where each of its quarter circles ends, its paint is a third of a cell or more from any clear
+// one.
+spec fn leaves_a_third(sketch: Sketch, design: Design, bend: Bend) -> Bool {
+  every quarters in 1..=bend.quarters {
+    every cell: (Int, Int) {
+      (x, y) = cell
+      if is_clear(sketch, design, x, y) {
+        to_middle = 500 * half_cells_apart(bend.start.after(quarters).spot(), x, y)
+        3 * (to_middle - 5 * design.pipe_width) >= 1000  // In thousandths of a cell.
+      }
+    }
+  }
+}
+
 pub fn paint(sketch: Sketch, design: Design) -> Mural uses nothing {
   require design.clear.all(rectangle => rectangle.fits(design.width, design.height))
 
@@ -103,8 +117,24 @@ pub fn paint(sketch: Sketch, design: Design) -> Mural uses nothing {
     }
   }
 
-  // It's only refused if there's no room for a tile.
-  claim fails == every y in 0..design.height {
+  // Pipes are drawn as wide as was asked for, and only on a wall that has room for that.
+  claim before svg.render(drawn, _, _, pipe_width) {
+    pipe_width == design.pipe_width
+      and any Clearing.new(_, _, _, _) returned kept { brush.fits(drawn, kept, pipe_width) }
+  }
+
+  // However wide they are, bends don't crowd what's clear.
+  claim before svg.render(drawn, _, _, _) {
+    every opening: Opening {
+      if exists(drawn.layout, opening) {
+        leaves_a_third(sketch, design, seams.bend_from(drawn.layout, opening))
+      }
+    }
+  }
+
+  // It's only refused if there's no room for a tile, or for pipes that are over 33 wide.
+  claim if fails TooWide(_) { design.pipe_width > 33 and brush.check_width failed }
+  claim (fails NoRoom(_)) == every y in 0..design.height {
     every x in 0..design.width { not has_room(sketch, design, x, y) }
   }
 

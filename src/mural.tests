@@ -1,6 +1,5 @@
 // These tests go from a map to the finished picture, and look for the rules in what's written.
 import vectors { vec2 }
-import ./brush { TooWide }
 import ./curve { Point }
 import ./layout { Square }
 import ./samples { Side }
