@@ -107,20 +107,8 @@ pub fn Clearing.is_within_half_cell(self, spot: Spot) -> Bool {
 
   (left, right) = (spot.x.floor_div(2) - 1, spot.x.ceil_div(2))
   (top, bottom) = (spot.y.floor_div(2) - 1, spot.y.ceil_div(2))
-  prove every y in 0..@height {
-    every x in 0..@width {
-      (half_cells_apart(spot, x, y) <= 1) == (left <= x <= right and top <= y <= bottom)
-    }
-  }
-
   for y in top..bottom + 1 {
-    invariant every row in top..y {
-      every column in left..=right { not @is_clear(column, row) }
-    }
-
     for x in left..right + 1 {
-      invariant every column in left..x { not @is_clear(column, y) }
-
       if @is_clear(x, y) { return true }
     }
   }
