@@ -22,10 +22,11 @@ A map is rows of equal length, of digits from 0 for calm to 9 for busy. `.` is 0
 | `--min-loop N` | 16 | Absorb loops that are shorter than N cells. 0 keeps them all. |
 | `--seed N` | 1 | Each seed gives another picture. |
 | `--palette NAME` | night | `night`, `plaster` or `lagoon`. |
+| `--pipe-width N` | 32 | The pipes' width in hundredths of a cell, a whole number from 5 to 50. |
 | `--clear X,Y,W,H` | | Keep a rectangle clear. It may be given many times. |
 | `-o FILE` | | Save the picture, and don't print it. |
 
-It says on standard error how many undersized loops it found, how many are left, and how many cells it kept clear, if any. It exits with 1 for a mistake in the map, 2 for a wrong option, a wall that's too large, a rectangle that sticks out, a wall with no room for a tile or a map that can't be read, and 3 if the picture can't be written.
+It says on standard error how many undersized loops it found, how many are left, and how many cells it kept clear, if any. It exits with 1 for a mistake in the map, 2 for a wrong option, a wall that's too large, a rectangle that sticks out, a wall with no room for a tile, pipes that are too wide for the picture or a map that can't be read, and 3 if the picture can't be written.
 
 A wall of a million cells takes about 2 seconds and up to 360 MB. A huge `--min-loop` is much slower, since it follows every path to its end: 14 seconds for 500 by 500, and over 3 minutes for 1,000 by 1,000.
 
@@ -42,6 +43,17 @@ For an odd shape, put `x` in the map. A cell is clear if any of its area is unde
 
 A clear cell shows only the wall's color. The cells that touch it, by a side or a corner, are margin, and have no tiles. A pipe that enters the margin turns back in a bend of a quarter, a half or three quarters of a circle, so none stops there, and no paint comes within a third of a cell of what's clear. Clear cells count toward the limit on a wall's size.
 
+## Matching your brush
+
+With 10 cm cells, `--pipe-width 25` shows what a 25 mm brush will paint. The width changes nothing else, so you can try one design in a fine line and in a bold one:
+
+    out/main --seed 4 --pipe-width 10 -o fine.svg
+    out/main --seed 4 --pipe-width 40 -o bold.svg
+
+Any width up to 33 fits every picture. Paths never move to make room, so a wider one is refused if it would spoil yours, and the message gives the widest that fits.
+- Paint has to stay a third of a cell from what's kept clear. Nearly every wall with something clear has a bend half a cell from it, and so takes up to 33.
+- Pipes mustn't touch. Most other walls have two that pass 0.414 of a cell apart, and so take up to 41. A small, calm one may take 50.
+
 ## What's proved, and what isn't
 
 The proofs are about the wall as the program holds it: tiles, openings, pipes, bends, paths and paints. They cover every run that finishes, and stop short of the curves' shapes and the SVG's text. The numbers are those of the rules in NOTES.md.
@@ -56,9 +68,11 @@ The proofs are about the wall as the program holds it: tiles, openings, pipes, b
 - (5) Each change is counted once, as the turn or the rewiring that it was proposed as. Telling which it is, and printing the counts, are only tested.
 - (6) No tile is larger than any of its cells allows, and no larger tile that fits, keeps out of the margin and sits at a multiple of its size could take its place. Working out from the map what a cell allows is only tested.
 - (7) The compiler checks that making the picture reads no clock, file or outside randomness.
-- (8, 9) A wall of more than 1,000,000 cells gets exit code 2, with no map read, nothing drawn, nothing on standard output and no file touched. Any other wall is drawn at its full size, unless something's wrong with `--clear`, the map or `--out`. Reading the size from the command line, and the refusal's words, are only tested.
-- (10) No tile touches a clear cell, and nor does the corner that a bend circles. That the paint stays in its tile, or within two thirds of a cell of that corner, is only tested.
-- A rectangle that sticks out, or a wall with no room for a tile, gets exit code 2, with nothing printed on standard output or saved. A wall is only said to have no room if every cell is clear or margin.
+- (8, 9) A wall of more than 1,000,000 cells gets exit code 2, with no map read, nothing drawn, nothing on standard output and no file touched. Any other wall is drawn at its full size, unless something's wrong with `--clear`, `--pipe-width`, the map or `--out`. Reading the size from the command line, and the refusal's words, are only tested.
+- (10) No tile touches a clear cell, and nor does the corner that a bend circles. At any width that's drawn, the paint at the end of each quarter circle is at least a third of a cell from every clear cell. That the rest of the bend's paint is too, and that a tile's paint stays in the tile, is only tested.
+- (12) The width that you asked for is the one that's handed to the code that writes the SVG. Reading the option, and writing the number, are only tested.
+- (3, 10) A width of up to 33 is never refused as too wide. A greater one is refused just if a quarter circle ends half a cell from a clear cell, or two pipes in a tile are measured to be too close for it. No pair is skipped, but the measuring is only tested.
+- A rectangle that sticks out, a wall with no room for a tile or a width that's too wide for the picture gets exit code 2, with nothing printed on standard output or saved. A wall is only said to have no room if every cell is clear or margin.
 
 **Checked on every run**
 - (3) A tile's curves are measured before they're used, and refused if two of its pipes would touch. It's proved that no pair of pipes skips that, but the measuring is only tested.
@@ -68,12 +82,14 @@ The proofs are about the wall as the program holds it: tiles, openings, pipes, b
 
 **Only tested**
 - (2, 3) The picture draws each opening in its place, its pipes never touch, and each path is one stroke that closes or ends at the border. The tests read the SVG back and measure it. They also try every curve that a tile can have, to see that it stays in its tile.
-- (2, 10) In the finished picture, the margin has just the bends that it should, and no paint is within a third of a cell of a rectangle or an `x`.
+- (2, 10) In the finished picture, the margin has just the bends that it should, and no paint is within a third of a cell of a rectangle or an `x`, even with the widest pipes that are allowed.
+- (3) In the finished picture, the widest pipes that are allowed don't touch, in a tile, across a seam or in the margin. With nothing kept clear, any wider would, to within 0.003 of a cell.
+- (12, 13) The width is written once, for all the pipes, and the rest of the picture and the counts are as they are without it.
 - (4, 5, 6) In the finished picture, strokes that are side by side on a rim or pass close differ in color, the tiles are where the map asks for them, and the undersized loops are as many as were counted.
 - (5) If a turn or a rewiring of a tile would help, one is found, and it's the gentlest. Code that never changed a tile would pass the proofs.
 - (6) The map is read, and blended or averaged, as a slow model says, with each `x` left out. Turning it around turns what it asks for.
 - (7) Each option reaches the picture, and a seed repeats it.
-- (9, 11) Five walls, one of them of a million cells, give the pictures and the counts that they gave before there was a limit, or a way to keep cells clear.
+- (9, 11, 14) Five walls, one of them of a million cells, give the pictures and the counts that they gave before there was a limit, a way to keep cells clear or `--pipe-width`.
 - The picture has the wall's shape, at 24 pixels to a cell, and the wall's color fills it.
 - On the default wall with an all-calm map, over half of the pipe's length is in arcs with a radius of a cell or more, for seeds 1 to 20.
 - Each number in the line on standard error is the one that its words name, and a change that's called a turn does turn its tile.
