@@ -56,29 +56,31 @@ Any width up to 33 fits every picture. Paths never move to make room, so a wider
 
 ## What's proved, and what isn't
 
-The proofs are about the wall as the program holds it: tiles, openings, pipes, bends, paths and paints. They cover every run that finishes, and stop short of the curves' shapes and the SVG's text. The numbers are those of the rules in NOTES.md.
+The numbers are those of the rules in NOTES.md. The proofs cover every run that finishes, and are about the wall as the program holds it: its tiles, the pipes that join their openings, the bends in the margin, and the paths and their colors. Three jobs that all the rules depend on are only tested:
+- Reading the options and the map, and passing on the map, `--min-loop`, `--seed` and `--palette` unchanged.
+- Shaping the curves, and measuring their lengths and the gaps between them. So it isn't proved that the drawn pipes never cross or touch.
+- Writing the SVG and the counts, and printing or saving them.
 
 **Proved**
-- (1) The wall that's drawn is of the size you asked for. Every cell that's neither clear nor margin is under exactly one tile, no other cell is under any, and no tile sticks out. The clear cells are just those in a rectangle, or even partly under an `x`. Reading the rectangles and the map is only tested.
-- (2) An opening that faces a tile is in the same place as exactly one other, on that tile, and that's the one that is found across the seam. One that faces the margin has a bend, which circles its even corner until it comes to an opening or the border, and is the same from either end. An opening on the border has no partner.
-- (2) Every path goes on through each seam and bend that it comes to, until it closes or has both ends on the border. Every pipe is on exactly one path, once.
-- (3) Each tile joins all of its openings in pairs, and no two pairs interleave around its rim, which would force a crossing. For a rewiring, that's because it's checked on every call.
-- (4) Each path is given one paint, which isn't the wall's color or the paint of a path at the next opening on a tile's rim, of one that bends through the same cell of the margin, or of one that was found to pass close inside a tile. Finding close passes inside a tile, and writing the paint on the path, are only tested.
-- (5) A tile is only changed if that leaves fewer undersized loops on the whole wall, and the counts of those found and left are right. src/loops.stet defines the count by walking along the pipes, apart from the code that counts. It counts bends too. It takes the length of each pipe and bend as given, and measuring those is only tested.
-- (5) Each change is counted once, as the turn or the rewiring that it was proposed as. Telling which it is, and printing the counts, are only tested.
-- (6) No tile is larger than any of its cells allows, and no larger tile that fits, keeps out of the margin and sits at a multiple of its size could take its place. Working out from the map what a cell allows is only tested.
-- (7) The compiler checks that making the picture reads no clock, file or outside randomness.
-- (8, 9) A wall of more than 1,000,000 cells gets exit code 2, with no map read, nothing drawn, nothing on standard output and no file touched. Any other wall is drawn at its full size, unless something's wrong with `--clear`, `--pipe-width`, the map or `--out`. Reading the size from the command line, and the refusal's words, are only tested.
-- (10) No tile touches a clear cell, and nor does the corner that a bend circles. At any width that's drawn, the paint at the end of each quarter circle is at least a third of a cell from every clear cell. That the rest of the bend's paint is too, and that a tile's paint stays in the tile, is only tested.
-- (12) The width that you asked for is the one that's handed to the code that writes the SVG. Reading the option, and writing the number, are only tested.
-- (3, 10) A width of up to 33 is never refused as too wide. A greater one is refused just if a quarter circle ends half a cell from a clear cell, or two pipes in a tile are measured to be too close for it. No pair is skipped, but the measuring is only tested.
+- (1) The wall is of the size you asked for. Every cell that's neither clear nor margin is under exactly one tile, no other cell is under any, and no tile sticks out. The clear cells are just those in a rectangle, or even partly under an `x`.
+- (2) An opening that faces another tile meets exactly one of that tile's openings. One that faces the margin has a bend, which leads to exactly one other opening or to the border.
+- (2) Every path closes, or has both ends on the border. Every pipe is on exactly one path, once.
+- (3) Each tile joins all of its openings in pairs, and never in a way that would force two pipes to cross. For a rewiring, that's checked on every call.
+- (4) Each path is given one color, which isn't the wall's. Paths at neighboring openings of a tile get different colors, and so do paths that were found to pass close, in a tile or in the margin. Finding those is only tested.
+- (5) A tile is only changed if that leaves fewer undersized loops on the whole wall. The counts of loops found, loops left and changes made are right. That a helpful change is ever found, and telling a turn from a rewiring, are only tested.
+- (6) No tile is larger than any of its cells allows. No larger tile could take its place, given that a tile has to fit on the wall, keep out of the margin and sit at a multiple of its size. Working out from the map what a cell allows is only tested.
+- (7) Making the picture reads no clock, file or outside randomness.
+- (8, 9) A wall of more than 1,000,000 cells gets exit code 2, with no map read, nothing on standard output and no file touched. No other wall is refused as too large. That its picture is the same as before there was a limit is only tested.
+- (10) No tile touches a clear cell. A bend is made of quarter circles, and where each one ends, its paint is at least a third of a cell from every clear cell, at any width that's drawn. That the rest of its paint is too, and that a tile's paint stays in the tile, is only tested.
+- (12) The width that you asked for is the one that's handed to the code that writes the SVG.
+- (3, 10) A width of up to 33 is never refused as too wide. A greater one is refused if, and only if, one of a bend's quarter circles ends half a cell from a clear cell, or two pipes in one tile are measured to be too close for it. That this is enough to keep pipes apart between tiles and in the margin is only tested, and so is the widest width that the message offers.
 - A rectangle that sticks out, a wall with no room for a tile or a width that's too wide for the picture gets exit code 2, with nothing printed on standard output or saved. A wall is only said to have no room if every cell is clear or margin.
 
 **Checked on every run**
-- (3) A tile's curves are measured before they're used, and refused if two of its pipes would touch. It's proved that no pair of pipes skips that, but the measuring is only tested.
-- A pattern has to be for a tile of that size, and no pipe's length may be negative.
+- (3) A tile's curves are only used if every two of its pipes are measured to be at least 0.39 of a cell apart, from middle to middle. It's proved that no pair is skipped.
 - (4) The program stops if a path is left without a free color. Paths that don't cross always leave one, but that isn't proved.
 - (5) After each round of changes, the whole wall's undersized loops are counted again, and the program stops if the count didn't fall by what the changes promised.
+- The program stops if a tile is given pipes that were made for another size, or a pipe's length is negative.
 
 **Only tested**
 - (2, 3) The picture draws each opening in its place, its pipes never touch, and each path is one stroke that closes or ends at the border. The tests read the SVG back and measure it. They also try every curve that a tile can have, to see that it stays in its tile.
@@ -86,13 +88,13 @@ The proofs are about the wall as the program holds it: tiles, openings, pipes, b
 - (3) In the finished picture, the widest pipes that are allowed don't touch, in a tile, across a seam or in the margin. With nothing kept clear, any wider would, to within 0.003 of a cell.
 - (12, 13) The width is written once, for all the pipes, and the rest of the picture and the counts are as they are without it.
 - (4, 5, 6) In the finished picture, strokes that are side by side on a rim or pass close differ in color, the tiles are where the map asks for them, and the undersized loops are as many as were counted.
-- (5) If a turn or a rewiring of a tile would help, one is found, and it's the gentlest. Code that never changed a tile would pass the proofs.
+- (5) If a turn or a rewiring of a tile would help, one is found, and it's the gentlest.
 - (6) The map is read, and blended or averaged, as a slow model says, with each `x` left out. Turning it around turns what it asks for.
 - (7) Each option reaches the picture, and a seed repeats it.
 - (9, 11, 14) Five walls, one of them of a million cells, give the pictures and the counts that they gave before there was a limit, a way to keep cells clear or `--pipe-width`.
 - The picture has the wall's shape, at 24 pixels to a cell, and the wall's color fills it.
 - On the default wall with an all-calm map, over half of the pipe's length is in arcs with a radius of a cell or more, for seeds 1 to 20.
 - Each number in the line on standard error is the one that its words name, and a change that's called a turn does turn its tile.
-- `--out` never replaces the map, whether that's named, linked to or redirected to standard input.
+- `--out` never replaces the map, whether that's named, linked to or redirected to standard input. But a map that's piped in, as by `cat map |`, isn't protected.
 
 The claims are beside the code, and their longer proofs are in src/proofs/. `stet prove --list-claims` lists them.
