@@ -3,7 +3,7 @@ import random { Rng }
 import ./change { MinLoop }
 import ./loops { tracing_counts, undersized_count }
 import ./paths { Path }
-import ./pattern { Catalog }
+import ./pattern { Catalog, Pattern }
 import ./wall { Wall }
 
 // `found` and `left` count the undersized loops before and after.
@@ -38,7 +38,12 @@ pub fn absorb(edit wall: Wall, min_loop: MinLoop, edit catalog: Catalog, edit rn
       // If one of its tiles has changed, this loop may be gone. If it isn't, the next round has it.
       if path.entries.any(entry => changed.has(entry.tile)) { continue }
 
-      for tile in tiles_to_try(wall, path, edit rng) {
+      passes = passes_by_tile(path)
+      for tile in tiles_to_try(wall, passes.keys(), edit rng) {
+        if is_hopeless(wall.patterns[tile], passes[tile], path.length, min_loop, edit catalog) {
+          continue
+        }
+
         accepted = change.propose(wall, tile, min_loop, edit catalog) else continue
         wall.replace(tile, accepted.pattern)
         _ = changed.add(tile)
@@ -70,9 +75,37 @@ fn undersized_loops(wall: Wall, min_loop: MinLoop) -> List<Path> {
   loops
 }
 
+// How many of each tile's pipes are on the path.
+fn passes_by_tile(path: Path) -> Map<Int, Int> {
+  var passes = Map<Int, Int>()
+  for entry in path.entries { passes.increment(entry.tile) }
+  passes
+}
+
 // Small tiles come first, so that the wide arcs of large ones are disturbed as little as possible.
-fn tiles_to_try(wall: Wall, path: Path, edit rng: Rng) -> List<Int> {
-  var tiles = Set.of(path.entries.map(entry => entry.tile)).keys()
+fn tiles_to_try(wall: Wall, take tiles: List<Int>, edit rng: Rng) -> List<Int> {
   rng.shuffle(edit tiles)
   tiles.sorted_by(tile => wall.layout.squares[tile].size)
+}
+
+// Says, without following any path, that no change to a tile can help, given that `passes` of its
+// pipes are on an undersized loop of this length. That's so for nearly every tile of a design
+// that's closed in, once it's down to its last few loops.
+fn is_hopeless(
+  current: Pattern,
+  passes: Int,
+  length: Int,
+  min_loop: MinLoop,
+  edit catalog: Catalog,
+) -> Bool {
+  // If no other path is in the tile, a change only helps if each loop that it leaves is long
+  // enough.
+  if passes < 2 * current.wiring.size { return false }
+  outside = length - current.length()
+
+  // Pipes don't cross, so a rewiring always cuts the loop in two. A turn may keep it whole, and its
+  // pipes are shaped afresh, so it's measured.
+  change.is_short((outside + pattern.max_length(current.wiring.size)) / 2, min_loop)
+    and catalog.turns(current.wiring)
+      .all(turned => change.is_short(outside + turned.length(), min_loop))
 }

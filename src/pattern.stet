@@ -24,6 +24,13 @@ pub type Pattern {
   claim are_clear(@curves, @wiring.partners)
   claim has_all_neighbors(@neighbors, @wiring, @curves)
 
+// The length of all its pipes together.
+pub fn Pattern.length(self) -> Int { @lengths.sum() / 2 }
+
+// No pattern of this size is longer. It has two pipes for each cell of its side, and none is as
+// long as two sides.
+pub fn max_length(size: TileSize) -> Int { 4 * size * size * units_per_cell }
+
 // Every two pipes have passed the clearance test. Each is measured as it's drawn from its lower
 // end.
 spec fn are_clear(curves: [Curve], partners: [Int]) -> Bool {

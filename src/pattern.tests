@@ -78,3 +78,14 @@ test "no two pairs of neighbors cross, so that they form a planar graph" (
     for second in pipes { expect not first[0] < second[0] < first[1] < second[1] }
   }
 }
+
+test "no pattern could be longer than the most that's given for its size" {
+  size = each(wiring.tile_sizes)
+  roundness = each(roundnesses)
+  for second in 0..4 * size {
+    for first in 0..second {
+      length = to_units(curve.between(size, first, second, roundness).length())
+      expect 2 * size * length <= max_length(size)
+    }
+  }
+}

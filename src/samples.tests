@@ -13,7 +13,12 @@ pub type Side = Int where 1 <= it <= 26
 pub data Sample { width: Side, height: Side, seed: u16, has_holes: Bool }
 
 // Has a few busy cells, so that tiles of every size meet. A hole is a clear cell and its margin.
-pub fn Sample.wall(self, edit catalog: Catalog) -> Wall {
+pub fn Sample.wall(self, edit catalog: Catalog) -> Wall { @wall_within(0, edit catalog) }
+
+// Has bare cells all around it, so that every path is a loop.
+pub fn Sample.framed_wall(self, edit catalog: Catalog) -> Wall { @wall_within(8, edit catalog) }
+
+fn Sample.wall_within(self, frame: u8, edit catalog: Catalog) -> Wall {
   var rng = random.new(@seed), limits = Map<(Int, Int), TileSize>(), holes = List<(Int, Int)>()
   for _ in 0..rng.below(40) { limits[(rng.below(@width), rng.below(@height))] = 1 }
   if @has_holes {
@@ -23,10 +28,12 @@ pub fn Sample.wall(self, edit catalog: Catalog) -> Wall {
   }
 
   tiling = layout.divide(
-    @width,
-    @height,
-    (x, y) => not holes.any(((a, b)) => (a - x).abs() <= 1 and (b - y).abs() <= 1),
-    (x, y) => limits.get((x, y)) else 8,
+    @width + 2 * Int(frame),
+    @height + 2 * Int(frame),
+    (x, y) => 0 <= x - frame < @width
+      and 0 <= y - frame < @height
+      and not holes.any(((a, b)) => (a + frame - x).abs() <= 1 and (b + frame - y).abs() <= 1),
+    (x, y) => limits.get((x - frame, y - frame)) else 8,
   )
 
   Wall(tiling, edit catalog, edit rng)
