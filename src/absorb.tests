@@ -24,8 +24,9 @@ test "the tally is true, and no change that would help is left" (sample: Sample,
 
   expect tally.found == before and tally.left == model_undersized(wall, min_loop)
   expect tally.turns + tally.rewirings <= tally.found - tally.left
+  var shortcuts = Shortcuts.new(0)
   for tile in 0..wall.patterns.size {
-    expect change.propose(wall, tile, min_loop, edit catalog) is none
+    expect change.propose(wall, tile, min_loop, edit catalog, edit shortcuts) is none
   }
 }
 
@@ -53,11 +54,12 @@ test "no change would help a tile that's called hopeless, however near its loop 
   var catalog = Catalog.new(), rng = random.new(sample.seed)
   var wall = sample.framed_wall(edit catalog)
   _ = absorb(edit wall, 20 * rng.below(50), edit catalog, edit rng)
+  var shortcuts = Shortcuts.new(0)
   for path in paths.trace(wall).filter(path => path.is_loop) {
     min_loop = path.length / pattern.units_per_cell + 1 + rng.below(2)
     for tile, passes in passes_by_tile(path) {
       if is_hopeless(wall.patterns[tile], passes, path.length, min_loop, edit catalog) {
-        expect change.propose(wall, tile, min_loop, edit catalog) is none
+        expect change.propose(wall, tile, min_loop, edit catalog, edit shortcuts) is none
       }
     }
   }

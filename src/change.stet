@@ -8,6 +8,7 @@ import ./loops {
 }
 import ./pattern { Catalog, Pattern, units_per_cell }
 import ./seams { Opening, bend_length, exists, partner_of, partners_are_mutual }
+import ./shortcuts { Shortcuts }
 import ./wall { Wall, pipes_have_two_ends }
 
 // A loop is undersized if it's shorter than this many cells.
@@ -31,16 +32,24 @@ type Surroundings { detours: List<Detour?>, min_loop: MinLoop, tile: Size, wall:
     is_detour(@wall, @min_loop, Opening { tile: @tile, number }, detour)
   }
 
-fn surroundings_of(wall: Wall, tile: Size, min_loop: MinLoop) -> Surroundings {
+fn surroundings_of(
+  wall: Wall,
+  tile: Size,
+  min_loop: MinLoop,
+  edit shortcuts: Shortcuts,
+) -> Surroundings {
   claim identical(result.wall, wall) and result.tile == tile and result.min_loop == min_loop
 
-  openings = 4 * wall.layout.squares[tile].size
-  detours =
-    List.filled_by(openings, number => detour_from(wall, Opening { tile, number }, min_loop))
+  shortcuts.cut_at(wall, tile)
+  var detours = List<Detour?>()
+  for number in 0..4 * wall.layout.squares[tile].size {
+    detours.push(detour_from(wall, Opening { tile, number }, min_loop, edit shortcuts))
+  }
+
   Surroundings { detours, min_loop, tile, wall: proof_only(wall) }
 }
 
-fn detour_from(wall: Wall, exit: Opening, min_loop: MinLoop) -> Detour? {
+fn detour_from(wall: Wall, exit: Opening, min_loop: MinLoop, edit shortcuts: Shortcuts) -> Detour? {
   claim is_detour(wall, min_loop, exit, result)
 
   bend = seams.bend_from(wall.layout, exit)
@@ -52,7 +61,12 @@ fn detour_from(wall: Wall, exit: Opening, min_loop: MinLoop) -> Detour? {
     invariant reached(wall, first, steps.count) == entry
       and bend_length(wall.layout, exit) + distance(wall, first, steps.count) == length
 
-    step = wall.step(entry)
+    step = if length < shortcuts.threshold {
+      wall.step(entry)
+    } else {
+      shortcuts.leap(wall, entry, exit.tile)
+    }
+
     length += step.length
     spec steps = Steps { count: steps.count + 1 }
     if not is_short(length, min_loop) { return none }
@@ -154,7 +168,13 @@ fn Surroundings.choose(
 }
 
 // Returns a turn or a rewiring of the tile that leaves fewer undersized loops, if there is one.
-pub fn propose(wall: Wall, tile: Int, min_loop: MinLoop, edit catalog: Catalog) -> Change? {
+pub fn propose(
+  wall: Wall,
+  tile: Int,
+  min_loop: MinLoop,
+  edit catalog: Catalog,
+  edit shortcuts: Shortcuts,
+) -> Change? {
   require 0 <= tile < wall.patterns.size
   claim if result is some(change) {
     change.absorbed >= 1
@@ -163,7 +183,7 @@ pub fn propose(wall: Wall, tile: Int, min_loop: MinLoop, edit catalog: Catalog) 
   }
 
   current = wall.patterns[tile]
-  surroundings = surroundings_of(wall, tile, min_loop)
+  surroundings = surroundings_of(wall, tile, min_loop, edit shortcuts)
   on_loops = surroundings.undersized_loops(current).flat_map(entries => entries)
   turns = catalog.turns(current.wiring).map(pattern => (Kind.turn, pattern))
   rewirings = catalog.rewirings(current.wiring, on_loops).map(pattern => (Kind.rewiring, pattern))
