@@ -8,7 +8,7 @@ import ./loops {
 }
 import ./pattern { Catalog, Pattern, units_per_cell }
 import ./seams { Opening, bend_length, exists, partner_of, partners_are_mutual }
-import ./shortcuts { Shortcuts }
+import ./shortcuts { Shortcuts, extends_walk, one_pipe, shortcuts_are_kept }
 import ./wall { Wall, pipes_have_two_ends }
 
 // A loop is undersized if it's shorter than this many cells.
@@ -38,11 +38,18 @@ fn surroundings_of(
   min_loop: MinLoop,
   edit shortcuts: Shortcuts,
 ) -> Surroundings {
+  proved require shortcuts.are_true_of(wall)
   claim identical(result.wall, wall) and result.tile == tile and result.min_loop == min_loop
+  claim shortcuts.are_true_of(wall) and shortcuts.keep_out_of(tile)
 
   shortcuts.cut_at(wall, tile)
   var detours = List<Detour?>()
   for number in 0..4 * wall.layout.squares[tile].size {
+    invariant shortcuts.are_true_of(wall) and shortcuts.keep_out_of(tile)
+    invariant detours.size == number and every done, detour in detours {
+      is_detour(wall, min_loop, Opening { tile, number: done }, detour)
+    }
+
     detours.push(detour_from(wall, Opening { tile, number }, min_loop, edit shortcuts))
   }
 
@@ -50,7 +57,9 @@ fn surroundings_of(
 }
 
 fn detour_from(wall: Wall, exit: Opening, min_loop: MinLoop, edit shortcuts: Shortcuts) -> Detour? {
+  proved require shortcuts.are_true_of(wall) and shortcuts.keep_out_of(exit.tile)
   claim is_detour(wall, min_loop, exit, result)
+  claim shortcuts.are_true_of(wall) and shortcuts.keep_out_of(exit.tile)
 
   bend = seams.bend_from(wall.layout, exit)
   first = try seams.opening_after(wall.layout, bend)
@@ -60,17 +69,19 @@ fn detour_from(wall: Wall, exit: Opening, min_loop: MinLoop, edit shortcuts: Sho
     invariant steps.count >= 0 and avoids(wall, exit.tile, first, steps.count)
     invariant reached(wall, first, steps.count) == entry
       and bend_length(wall.layout, exit) + distance(wall, first, steps.count) == length
+    invariant shortcuts.are_true_of(wall) and shortcuts.keep_out_of(exit.tile)
 
-    step = if length < shortcuts.threshold {
-      wall.step(entry)
+    taken = if length < shortcuts.threshold {
+      one_pipe(wall, entry)
     } else {
       shortcuts.leap(wall, entry, exit.tile)
     }
 
-    length += step.length
-    spec steps = Steps { count: steps.count + 1 }
+    proof extends_walk(wall, exit.tile, first, steps.count, entry, taken)
+    length += taken.step.length
+    spec steps = Steps { count: steps.count + taken.pipes.size }
     if not is_short(length, min_loop) { return none }
-    entry = try step.next
+    entry = try taken.step.next
   }
 
   Detour { returns_at: entry.number, length }
@@ -176,10 +187,17 @@ pub fn propose(
   edit shortcuts: Shortcuts,
 ) -> Change? {
   require 0 <= tile < wall.patterns.size
+  proved require shortcuts.are_true_of(wall)
   claim if result is some(change) {
     change.absorbed >= 1
       and undersized_count(wall.with_pattern(tile, change.pattern), min_loop)
         == undersized_count(wall, min_loop) - change.absorbed
+  }
+
+  // The shortcuts are still true, whether or not the change is made.
+  claim shortcuts.are_true_of(wall)
+  claim if result is some(change) {
+    shortcuts.are_true_of(wall.with_pattern(tile, change.pattern))
   }
 
   current = wall.patterns[tile]
@@ -191,6 +209,7 @@ pub fn propose(
 
   proof same_but_for_tile(wall, tile, chosen.pattern)
   proof only_loops_through_change(wall, wall.with_pattern(tile, chosen.pattern), min_loop, tile)
+  proof shortcuts_are_kept(wall, wall.with_pattern(tile, chosen.pattern), tile, shortcuts)
   prove identical(wall.with_pattern(tile, current), wall)
   chosen
 }

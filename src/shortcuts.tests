@@ -22,7 +22,7 @@ test "leaps go where the pipes do, however the tiles change" (sample: Sample, is
     shortcuts.cut_at(wall, tile)
     for number in 0..current.partners.size {
       entry = Opening { tile, number }
-      expect walk(wall, entry, next => shortcuts.leap(wall, next, tile))
+      expect walk(wall, entry, next => shortcuts.leap(wall, next, tile).step)
         == walk(wall, entry, next => wall.step(next))
     }
 
@@ -36,7 +36,7 @@ test "cutting at every tile leaves nothing behind" (sample: Sample) {
   wall = sample.framed_wall(edit catalog)
   for tile in 0..wall.patterns.size {
     shortcuts.cut_at(wall, tile)
-    _ = walk(wall, Opening { tile, number: 0 }, next => shortcuts.leap(wall, next, tile))
+    _ = walk(wall, Opening { tile, number: 0 }, next => shortcuts.leap(wall, next, tile).step)
   }
 
   for tile in 0..wall.patterns.size { shortcuts.cut_at(wall, tile) }
@@ -53,7 +53,7 @@ test "a path of thousands of pipes takes a few leaps from any tile" {
       var leaps = 0
       whole = walk(wall, Opening { tile, number }, next => {
         leaps += 1
-        shortcuts.leap(wall, next, tile)
+        shortcuts.leap(wall, next, tile).step
       })
 
       longest = max(longest, whole.length)
