@@ -45,7 +45,6 @@ fn surroundings_of(
   shortcuts.cut_at(wall, tile)
   var detours = List<Detour?>()
   for number in 0..4 * wall.layout.squares[tile].size {
-    invariant shortcuts.are_true_of(wall) and shortcuts.keep_out_of(tile)
     invariant detours.size == number and every done, detour in detours {
       is_detour(wall, min_loop, Opening { tile, number: done }, detour)
     }
@@ -66,10 +65,10 @@ fn detour_from(wall: Wall, exit: Opening, min_loop: MinLoop, edit shortcuts: Sho
   var entry = first, length = bend.length()
   spec var steps = Steps { count: 0 }
   while entry.tile != exit.tile {
+    // A walk along every pipe would be here too, and wouldn't yet have been back to the tile.
     invariant steps.count >= 0 and avoids(wall, exit.tile, first, steps.count)
     invariant reached(wall, first, steps.count) == entry
       and bend_length(wall.layout, exit) + distance(wall, first, steps.count) == length
-    invariant shortcuts.are_true_of(wall) and shortcuts.keep_out_of(exit.tile)
 
     taken = if length < shortcuts.threshold {
       one_pipe(wall, entry)

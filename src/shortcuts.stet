@@ -57,7 +57,6 @@ pub fn Shortcuts.cut_at(edit self, wall: Wall, tile: Int) {
   claim @are_true_of(wall) and @keep_out_of(tile)
 
   for number in 0..4 * wall.layout.squares[tile].size {
-    invariant @are_true_of(wall)
     invariant every done in 0..number { @is_free(Opening { tile, number: done }) }
 
     @free(wall, Opening { tile, number })
@@ -68,7 +67,7 @@ pub fn Shortcuts.cut_at(edit self, wall: Wall, tile: Int) {
   }
 }
 
-// Follows the pipe at `entry`, and any number after it, but none in the tile that was last cut at.
+// Follows the pipe at `entry`, and any number after it, but none in `tile`, which has been cut at.
 pub fn Shortcuts.leap(edit self, wall: Wall, entry: Opening, tile: Int) -> Shortcut {
   proved require @are_true_of(wall) and @keep_out_of(tile) and entry.tile != tile
   claim @are_true_of(wall) and @keep_out_of(tile)
@@ -120,7 +119,7 @@ fn Shortcuts.free(edit self, wall: Wall, entry: Opening) {
 
   if @owners.get(entry) is some(owner) {
     @free(wall, owner)
-    _ = @owners.swap_remove(entry)
+    _ = @owners.swap_remove(entry)  // That did this too, but the proof doesn't have to know it.
   }
 
   if @by_start.swap_remove(entry) is none { return }

@@ -50,11 +50,10 @@ proof fn joins_up(
   require joined.step.length == first.step.length + second.step.length
   claim joined.is_true_of(wall, start)
 
+  // The walk is taken in two stages.
   walks_add(wall, start, first.pipes.size, second.pipes.size)
   prove every i in first.pipes.size..joined.pipes.size {
     reached(wall, start, i) == joined.pipes[i]
-  } by {
-    walks_add(wall, start, first.pipes.size, i - first.pipes.size)
   }
 }
 
@@ -74,12 +73,7 @@ pub proof fn extends_walk(
   claim avoids(wall, tile, start, total) and reached(wall, start, total) == shortcut.step.next
   claim distance(wall, start, total) == distance(wall, start, steps) + shortcut.step.length
 
-  walks_add(wall, start, steps, shortcut.pipes.size)
-  prove every step in steps..total {
-    reached(wall, start, step) == shortcut.pipes[step - steps]
-  } by {
-    walks_add(wall, start, steps, step - steps)
-  }
+  prove every step in steps..total { reached(wall, start, step) == shortcut.pipes[step - steps] }
 }
 
 proof fn shortcut_is_kept(a: Wall, b: Wall, tile: Int, start: Opening, shortcut: Shortcut) {
@@ -88,10 +82,8 @@ proof fn shortcut_is_kept(a: Wall, b: Wall, tile: Int, start: Opening, shortcut:
     and shortcut.keeps_out_of(tile)
   claim shortcut.is_true_of(b, start)
 
+  // A walk that keeps out of the tile is the same on both walls.
   walk_is_kept(a, b, tile, start, shortcut.pipes.size)
-  prove every i in 0..shortcut.pipes.size { reached(b, start, i) == reached(a, start, i) } by {
-    walk_is_kept(a, b, tile, start, i)
-  }
 }
 
 pub proof fn shortcuts_are_kept(a: Wall, b: Wall, tile: Int, shortcuts: Shortcuts) {
