@@ -1,6 +1,6 @@
 // These tests run the real main on a simulated machine.
 import server/scenarios {
-  CommandResult, check_all_or_nothing, read_file, run_command, start_command,
+  CommandResult, check_all_or_nothing, read_file, run_command, start_command, write_file,
 }
 import ./absorb { Tally }
 import ./strokes
@@ -536,6 +536,23 @@ test "the help gives the unit and the default of --pipe-width" with scenarios {
     expect run_command("--help").stdout.contains(
       "--pipe-width N   the pipes' width, in hundredths of a cell (5 to 50) (32 by default)"
     )
+  })
+}
+
+fn not_svg(name: Str) -> CommandResult {
+  failure(2, "--out {name} names another format, but the picture can only be saved as SVG")
+}
+
+test "a picture isn't saved as a PNG or a PPM" with scenarios {
+  with_tool(() => {
+    write_file("wall.png", "old")
+    expect run_command("-o wall.png") == not_svg("wall.png")
+    expect run_command("--out Wall.PPM") == not_svg("Wall.PPM")
+    expect read_file("wall.png") == "old" and read_file("Wall.PPM") is none
+
+    line = "1 tile, 2 paths, 0 undersized loops found, 0 left after 0 turns and 0 rewirings"
+    expect run_command("- --width 1 --height 1 -o wall.png.svg", input: "#\n") == drawn("", line)
+    expect run_command("--width 1001 --height 1000 -o wall.jpg") == too_large("1,001 by 1,000")
   })
 }
 
