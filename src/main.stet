@@ -14,6 +14,8 @@ const default_map: Str = embed "../maps/river.txt"
 
 const max_cells = 1_000_000
 
+const other_formats: List<Text> = [".png", ".ppm", ".jpg", ".jpeg", ".pdf"]
+
 // With a type of its own, anything that isn't a width gets a message with the range in it.
 data PipeWidthOption { hundredths: PipeWidth = brush.default_width }
 
@@ -60,6 +62,12 @@ Options is cli.Cli {
 fn read_sketch(map: cli.FileOrDash?) -> Sketch {
   source = map else return sketch.parse(default_map)
   sketch.parse(io.reader_or_stdin(source.path()).read_all().utf8_lossy())
+}
+
+// It goes by the name as it was typed, wherever a link may lead.
+fn names_other_format(out: cli.File) -> Bool {
+  name = out.text().lower_ascii()
+  other_formats.any(ending => name.ends_with(ending))
 }
 
 fn would_overwrite_map(options: Options) -> Bool {
@@ -114,6 +122,13 @@ fn run(options: Options) -> u8 {
   claim never uses files except [read_sketch, would_overwrite_map, io.save_or_print]
   claim never uses Stdin except [read_sketch]
   claim never uses Stdout except [io.save_or_print]
+
+  // Nothing is drawn or saved for a name that promises another format.
+  claim if options.out is some(out) and names_other_format(out) {
+    (result == 2 or read_sketch failed)
+      and mural.paint never called
+      and io.save_or_print never called
+  }
 
   // Any other wall is laid out, at its full size, unless something's wrong with --clear, the map
   // or --out.

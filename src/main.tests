@@ -556,6 +556,67 @@ test "a picture isn't saved as a PNG or a PPM" with scenarios {
   })
 }
 
+// Each bit of `capitals` says how one letter is written.
+fn in_mixed_case(ending: Str, capitals: u8) -> Text {
+  var mixed = ""
+  for place, letter in ending.bytes {
+    mixed.push_char(
+      Char(if ((capitals >> (place % 8)) & 1) == 1 { letter.upper_ascii() } else { letter })
+    )
+  }
+
+  mixed
+}
+
+fn names(ending: Str, capitals: u8) -> List<Text> {
+  ["wall", "art.png/wall", "", "wall.svg", "façade"].map(
+    stem => "{stem}{in_mixed_case(ending, capitals)}"
+  )
+}
+
+test "no file is made or changed if its name ends as another format's does" (capitals: u8)
+    with scenarios {
+  with_tool(() => {
+    for ending in [".png", ".ppm", ".jpg", ".jpeg", ".pdf"] {
+      for name in names(ending, capitals) {
+        expect run_command("calm --width 1 --height 1 -o {name}") == not_svg(name)
+        expect read_file(name) is none
+        write_file(name, "old")
+        expect run_command("calm --width 1 --height 1 --out={name}") == not_svg(name)
+        expect read_file(name) == "old"
+      }
+    }
+  })
+}
+
+test "every other name is saved" (capitals: u8) with scenarios {
+  with_tool(() => {
+    picture = calm_picture("--width 1 --height 1")
+    write_file("art.png/old.svg", "old")
+    for ending in [".svg", ".png.svg", "png", "_jpg", ".pngs", ".pdf.", ".jpe", ".gif"] {
+      for name in names(ending, capitals) {
+        expect run_command("calm --width 1 --height 1 -o {name}").exit_code == 0
+        expect read_file(name) == picture
+      }
+    }
+  })
+}
+
+test "another format is reported after the wall and the map, and before the picture is made"
+    with scenarios {
+  with_tool(() => {
+    expect run_command("--clear 80,0,1,1 -o wall.png")
+      == failure(2, "--clear 80,0,1,1 doesn't fit on the wall")
+    expect run_command("- -o wall.png", input: "") == failure(1, "the map has no rows")
+
+    write_file("map.png", ".\n")
+    expect run_command("map.png -o map.png") == not_svg("map.png")
+    expect run_command("calm -o lost/wall.png") == not_svg("lost/wall.png")
+    expect run_command("--clear 0,0,80,48 -o wall.png") == not_svg("wall.png")
+    expect run_command("--pipe-width 50 -o wall.png") == not_svg("wall.png")
+  })
+}
+
 test "whatever fails, the saved picture is the old one or the new one" with scenarios {
   with_tool(() => check_all_or_nothing("busy --width 2 --height 2 -o old.svg"))
 }
