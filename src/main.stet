@@ -136,6 +136,7 @@ fn run(options: Options) -> u8 {
     mural.paint called
       or not options.clear.all(rectangle => rectangle.fits(options.width, options.height))
       or read_sketch failed
+      or (options.out is some(out) and names_other_format(out))
       or would_overwrite_map failed
       or would_overwrite_map returned true
   }
@@ -170,6 +171,13 @@ fn run(options: Options) -> u8 {
       sketch.Problem(problem) => report(1, "{problem}")
       io.Error(error) => report(2, "{error}")
     }
+  }
+
+  if options.out is some(out) and names_other_format(out) {
+    return report(
+      2,
+      "--out {out.text()} names another format, but the picture can only be saved as SVG",
+    )
   }
 
   is_overwriting = would_overwrite_map(options) catch e { return report(3, "{e}") }
