@@ -61,6 +61,12 @@ draw_around slope 304,891 $(awk 'BEGIN {
   for (i = 0; i < 1000; i++) print "--clear " 200 + i % 100 "," 200 + int(i / 100) ",500,500"
 }')
 
+# With a frame and the greatest --min-loop, the whole wall is joined into one loop.
+echo '#' > busy
+draw_around busy 3,996 --min-loop 9223372036854775807 \
+  --clear 0,0,1000,1 --clear 0,0,1,1000 --clear 999,0,1,1000 --clear 0,999,1000,1
+grep -q ' 1 path, .* 1 left ' summary
+
 # A million cells are allowed, and one more isn't.
 echo . | "$PROGRAM" - --width 1000 --height 1000 --min-loop 0 -o wall.svg > printed 2> summary
 grep -q ' 15,625 tiles' summary
