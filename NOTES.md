@@ -1,9 +1,5 @@
 # Notes
 
-## Open questions
-- May a bold pipe come closer than a third of a cell to what's clear? `--pipe-width` goes up to 50, but bends pass half a cell from a door or a window, so anything over 33 would break rule 10. That includes the 36 mm brush on 10 cm cells, which would leave 32 mm. For now the rule stands, and such a wall refuses the width.
-- May bold pipes touch? The smallest tile's arcs are 0.414 of a cell apart, so on most walls, the default one among them, anything over 41 would break rule 3. Rules 12 and 13 forbid thinning or moving them. For now the rule stands, and such a wall refuses the width.
-
 ## Rules that must always hold
 1. The tiles cover every cell that's neither clear nor margin, with no gap and no overlap, and they cover no other.
 2. No pipe stops dead or forks, even at a door or a window. Every opening inside the wall meets exactly one partner, even between tiles of different sizes, or else a bend that leads to one or to the border. So every path closes, or has both ends on the border.
@@ -19,12 +15,15 @@
 12. All the pipes in a picture have the width that I asked for.
 13. Changing the width never moves a path, or changes its color.
 14. Without `--pipe-width`, or with 32, I get the same picture and the same counts as I did before there was that option.
+15. Closing a design in, as one panel or as several, doesn't make me wait much longer than leaving it open, whatever `--min-loop` I give.
+16. Nothing is ever saved under a name that I gave to `-o` if it ends in `.png`, `.ppm`, `.jpg`, `.jpeg` or `.pdf`, and a file that's already there is left alone.
+17. Saving time never changes my picture or its counts. They're what I'd get if every tile of a loop were tried, and every path followed pipe by pipe.
 
 ## Other rules
 - A loop is undersized if it's closed, and shorter than `--min-loop` cell widths, measured along the middle of its pipe. Its piece in each tile, and each quarter circle of a bend, is rounded to a thousandth of a cell.
 - Pipes run off the border. Such a path isn't a loop, so it's left alone however short it is.
 - An undersized loop may stay if no turn of a single tile, or swap of ends between two of its pipes, lowers the count. Bends never change.
-- A huge `--min-loop` may be slow on a huge wall. README.md has the times.
+- A huge `--min-loop` may be slow on a huge wall, framed or not. README.md has the times.
 - Colors repeat, but never on neighbors. Two paths are neighbors if they use openings that are next to each other on a tile's rim, or if their center lines come within 0.94 of a cell with no pipe between them, in a tile or in the margin. Paths that only face each other across a wider gap may share a color.
 - A tile sits at a multiple of its own size, and is no larger than its busiest cell allows.
 - A cell's level is a blend of the marks nearest its middle, or where the map is finer than the wall, the mean of all those that it covers, so a busy line that's much thinner than a cell fades out. The blend is rounded to the nearest level, and one that's exactly halfway goes to the busier. An `x` is left out, and the other marks keep their proportions. A mark that's under a `--clear` still counts.
@@ -38,5 +37,6 @@
 - A side of the wall that's outside 1 to 1,000,000 is reported as a wrong option, and not as a wall that's too large. A wall that's too large is reported ahead of any mistake in the map or in `--out`.
 - A `--clear` that can't be read is a wrong option, and so is one with a number too large for 64 bits. The first rectangle that sticks out is reported after a wall that's too large, and before the map is read. A wall with no room for a tile is reported after any mistake in the map or in `--out`.
 - A `--pipe-width` that isn't a whole number from 5 to 50 is a wrong option. Any other is refused only if this very picture would break rule 3 or 10 with it. That's reported last, with the widest that the picture can take.
-- Two stretches of one path mustn't touch either, and edges that just meet count as touching. Rule 10 is measured from the whole of a clear cell, even one that's only partly under an `x`.
+- Two stretches of one path mustn't touch either, and edges that just meet count as touching. There's no least gap between pipes. Rule 10 is measured from the whole of a clear cell, even one that's only partly under an `x`.
+- A refused ending is reported after any mistake in the map, and ahead of any other in `--out`. Only the name that's typed counts, and not where a link leads. If `-o` is given twice, only the last counts.
 - `--out` is refused if it's the map's file, even if that's redirected to standard input. A saved picture is replaced whole or not at all.
