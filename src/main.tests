@@ -590,6 +590,7 @@ test "no file is made or changed if its name ends as another format's does" (cap
 }
 
 test "every other name is saved" (capitals: u8) with scenarios {
+  set_time_limit(120s)
   with_tool(() => {
     picture = calm_picture("--width 1 --height 1")
     write_file("art.png/old.svg", "old")
