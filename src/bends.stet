@@ -11,17 +11,17 @@ pub const quarter_length = 785
 pub type Quarters = Int where 0 <= it <= 3
 
 // A pipe on its way out of the cell (x, y), through the middle of one side.
-pub data Crossing { x: Int, y: Int, side: Side }
+pub data Departure { x: Int, y: Int, side: Side }
 
-pub fn Crossing.next_cell(self) -> (Int, Int) { (@x - @side.inward_x, @y - @side.inward_y) }
+pub fn Departure.next_cell(self) -> (Int, Int) { (@x - @side.inward_x, @y - @side.inward_y) }
 
 // Measured from the wall's top left corner.
-pub fn Crossing.spot(self) -> Spot {
+pub fn Departure.spot(self) -> Spot {
   Spot { x: 2 * @x + 1 - @side.inward_x, y: 2 * @y + 1 - @side.inward_y }
 }
 
-// The corner (x, y) is that end of the crossed side whose x plus y is even.
-pub spec fn Crossing.circles(self, x: Int, y: Int) -> Bool {
+// The corner (x, y) is that end of `side` whose x plus y is even.
+pub spec fn Departure.circles(self, x: Int, y: Int) -> Bool {
   (x + y) % 2 == 0 and match @side {
     :top => y == @y and @x <= x <= @x + 1
     :right => x == @x + 1 and @y <= y <= @y + 1
@@ -43,7 +43,7 @@ table side_after(side: Side, is_even_cell: Bool) -> Side {
 }
 
 // Returns how the pipe leaves the next cell, after a quarter circle in it.
-pub fn Crossing.turned(self) -> Crossing {
+pub fn Departure.turned(self) -> Departure {
   // It leaves by that cell's other side at the same corner.
   claim (result.x, result.y) == @next_cell() and result.side != opposite(@side)
   claim every corner: (Int, Int) {
@@ -51,11 +51,11 @@ pub fn Crossing.turned(self) -> Crossing {
   }
 
   (x, y) = @next_cell()
-  Crossing { x, y, side: side_after(@side, (x + y) % 2 == 0) }
+  Departure { x, y, side: side_after(@side, (x + y) % 2 == 0) }
 }
 
 // Returns where the pipe is after so many quarter circles.
-pub fn Crossing.after(self, quarters: Quarters) -> Crossing {
+pub fn Departure.after(self, quarters: Quarters) -> Departure {
   match quarters {
     0 => self
     1 => @turned()
@@ -64,22 +64,22 @@ pub fn Crossing.after(self, quarters: Quarters) -> Crossing {
   }
 }
 
-pub fn Crossing.reversed(self) -> Crossing {
+pub fn Departure.reversed(self) -> Departure {
   (x, y) = @next_cell()
-  Crossing { x, y, side: opposite(@side) }
+  Departure { x, y, side: opposite(@side) }
 }
 
 // Only margin is bare beside a tile's corner, since a clear cell touches no tile.
-fn enters_margin(layout: Layout, crossing: Crossing) -> Bool {
-  (x, y) = crossing.next_cell()
+fn enters_margin(layout: Layout, departure: Departure) -> Bool {
+  (x, y) = departure.next_cell()
   layout.is_bare(x, y)
 }
 
 // `end` leads into a tile, or off the wall. With no quarters, it's the same as `start`.
-pub data Bend { start: Crossing, quarters: Quarters, end: Crossing }
+pub data Bend { start: Departure, quarters: Quarters, end: Departure }
 
 // Follows a pipe out of a tile, and through any margin that's there.
-pub fn follow(layout: Layout, start: Crossing) -> Bend {
+pub fn follow(layout: Layout, start: Departure) -> Bend {
   proved require -1 <= start.x <= layout.width and -1 <= start.y <= layout.height
   claim never panics
   claim result.start == start and result.end == start.after(result.quarters)
@@ -114,11 +114,11 @@ pub fn Bend.is_clockwise(self) -> Bool {
 }
 
 // Going back along a bend undoes it.
-pub proof fn turns_back(crossing: Crossing) {
-  claim crossing.turned().reversed().turned() == crossing.reversed()
+pub proof fn turns_back(departure: Departure) {
+  claim departure.turned().reversed().turned() == departure.reversed()
 }
 
-pub proof fn is_same_from_either_end(layout: Layout, start: Crossing) {
+pub proof fn is_same_from_either_end(layout: Layout, start: Departure) {
   require layout.is_tiled(start.x, start.y)
   claim follow(layout, follow(layout, start).end.reversed()) == follow(layout, start).reversed()
 

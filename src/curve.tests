@@ -33,8 +33,8 @@ test "every curve goes smoothly from one opening to the other, and stays in its 
         for piece in curve.pieces {
           expect is_near(piece.start, point) and is_near(piece.heading_at(0.0), heading)
           expect is_near(piece.point_at(piece.length()), piece.end)
-          expect piece.bend is none
-            or piece.bend is some(bend) and piece.length() / bend.radius < pi / 2.0 + 1e-6
+          expect piece.arc is none
+            or piece.arc is some(arc) and piece.length() / arc.radius < pi / 2.0 + 1e-6
           point = piece.end
           heading = piece.heading_at(piece.length())
         }

@@ -39,7 +39,7 @@ fn Sample.wall_within(self, frame: u8, edit catalog: Catalog) -> Wall {
   Wall(tiling, edit catalog, edit rng)
 }
 
-// Rewires a starter a few times. Unlike a wall, it has no liking for gentle bends.
+// Rewires a starter a few times. Unlike a wall, it has no liking for gentle arcs.
 pub fn any_pattern(size: TileSize, edit catalog: Catalog, edit rng: Rng) -> Frozen<Pattern> {
   starters = catalog.starters(size)
   var chosen = starters[rng.below(starters.size)]

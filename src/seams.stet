@@ -1,7 +1,7 @@
 // How the openings of neighboring tiles meet. Openings are a cell apart on tiles of every size, so
 // a large tile's side lines up with those of the small tiles along it. An opening that faces the
 // margin meets whatever its bend leads to.
-import ./bends { Bend, Crossing }
+import ./bends { Bend, Departure }
 import ./layout { Layout, Square }
 import ./rim { Side, Spot, side_of, spot_of }
 
@@ -26,7 +26,7 @@ spec fn is_on_border(layout: Layout, spot: Spot) -> Bool {
   spot.x == 0 or spot.y == 0 or spot.x == 2 * layout.width or spot.y == 2 * layout.height
 }
 
-fn crossing_at(layout: Layout, opening: Opening) -> Crossing {
+fn departure_at(layout: Layout, opening: Opening) -> Departure {
   require exists(layout, opening)
   claim layout.tile_at(result.x, result.y) == opening.tile
   claim result.spot() == spot_on_wall(layout, opening)
@@ -34,7 +34,7 @@ fn crossing_at(layout: Layout, opening: Opening) -> Crossing {
   // Half a cell inward from the opening is the middle of its cell.
   spot = spot_on_wall(layout, opening)
   side = side_of(layout.squares[opening.tile].size, opening.number)
-  Crossing { x: (spot.x + side.inward_x) / 2, y: (spot.y + side.inward_y) / 2, side }
+  Departure { x: (spot.x + side.inward_x) / 2, y: (spot.y + side.inward_y) / 2, side }
 }
 
 // The bend of a pipe that leaves its tile by this opening. It has no quarters unless that faces the
@@ -42,7 +42,7 @@ fn crossing_at(layout: Layout, opening: Opening) -> Crossing {
 pub fn bend_from(layout: Layout, opening: Opening) -> Bend {
   require exists(layout, opening)
 
-  bends.follow(layout, crossing_at(layout, opening))
+  bends.follow(layout, departure_at(layout, opening))
 }
 
 // Returns the opening that a bend comes to, or none at the wall's border.
@@ -99,8 +99,8 @@ pub proof fn partners_are_mutual(layout: Layout, opening: Opening) {
 
   if exists(layout, opening) and across(layout, opening) is some(partner) {
     bend = bend_from(layout, opening)
-    prove crossing_at(layout, partner) == bend.end.reversed()
-    bends.is_same_from_either_end(layout, crossing_at(layout, opening))
+    prove departure_at(layout, partner) == bend.end.reversed()
+    bends.is_same_from_either_end(layout, departure_at(layout, opening))
     prove bend_from(layout, partner) == bend.reversed()
     prove opening_after(layout, bend.reversed()) == opening
   }

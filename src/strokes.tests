@@ -9,12 +9,12 @@ pub data Stroke {
   color: Text,
   points: List<Point>,
   joints: List<Point>,
-  arcs: List<Arc>,
+  arcs: List<DrawnArc>,
   is_closed: Bool,
 }
 
 // `radius` and `length` are in cells.
-pub data Arc { radius: F64, length: F64, middle: Point }
+pub data DrawnArc { radius: F64, length: F64, middle: Point }
 
 pub const spacing = 40.0
 
@@ -25,7 +25,7 @@ pub fn attribute(element: Str, name: Str) -> Str {
 
 pub fn read_strokes(svg: Str) -> List<Stroke> {
   svg.lines().filter(line => line.starts_with("<path")).map(line => {
-    var points = List<Point>(), joints = List<Point>(), arcs = List<Arc>(), is_closed = false
+    var points = List<Point>(), joints = List<Point>(), arcs = List<DrawnArc>(), is_closed = false
     for command in attribute(line, "d").words() {
       numbers = command[1..].split(',').filter_map(number => number.to_float())
       match (command[0], numbers[..]) {
@@ -55,7 +55,7 @@ fn add_line(edit points: List<Point>, end: Point) {
   points.push(end)
 }
 
-fn add_arc(edit points: List<Point>, radius: F64, sweep: F64, end: Point) -> Arc {
+fn add_arc(edit points: List<Point>, radius: F64, sweep: F64, end: Point) -> DrawnArc {
   start = points[points.size - 1]
   half = (end - start) * 0.5
   sign = 2.0 * sweep - 1.0
@@ -73,7 +73,7 @@ fn add_arc(edit points: List<Point>, radius: F64, sweep: F64, end: Point) -> Arc
   points.push(end)
   halfway = from + sign * angle / 2.0
   middle = center + vec2(halfway.cos(), halfway.sin()) * radius
-  Arc { radius: radius / 1000.0, length: angle * radius / 1000.0, middle }
+  DrawnArc { radius: radius / 1000.0, length: angle * radius / 1000.0, middle }
 }
 
 // In cells. Measuring an arc by its points makes it shorter by less than a part in a thousand.

@@ -74,9 +74,9 @@ fn outline(wall: Wall, path: Path) -> Text {
     square = wall.layout.squares[entry.tile]
     for piece in wall.patterns[entry.tile].curves[entry.number].pieces {
       if commands.is_empty() { commands.add("M{place(square, piece.start)}") }
-      if piece.bend is some(bend) {
-        radius = to_units(bend.radius)
-        sweep = if bend.is_clockwise { 1 } else { 0 }
+      if piece.arc is some(arc) {
+        radius = to_units(arc.radius)
+        sweep = if arc.is_clockwise { 1 } else { 0 }
         commands.add(" A{radius},{radius},0,0,{sweep},{place(square, piece.end)}")
       } else {
         commands.add(" L{place(square, piece.end)}")
