@@ -15,7 +15,7 @@ pub const default_width: PipeWidth = 32
 // Leaves a third of a cell bare where a bend passes half a cell from what's clear.
 const widest_beside_clear = 33
 
-expect F64(widest_beside_clear) / 100.0 < curve.clearance
+expect F64(widest_beside_clear) / 100.0 < curve.min_gap
 
 pub table Harm | description: Str {
   crowding     | "paint would come within a third of a cell of what's kept clear"
@@ -52,7 +52,7 @@ pub fn check_width(wall: Wall, kept: Clearing, pipe_width: PipeWidth) {
   claim succeeds == fits(wall, kept, pipe_width)
   claim if fails TooWide(refusal) { fits(wall, kept, refusal.widest) }
 
-  // Pipes this thin can't touch either, since every tile keeps the clearance.
+  // Pipes this thin can't touch either, since every tile keeps the minimum gap.
   if pipe_width <= widest_beside_clear { return }
 
   if has_bend_beside_clear(wall.layout, kept) {

@@ -86,7 +86,7 @@ pub fn Clearing.is_clear(self, x: Int, y: Int) -> Bool {
 }
 
 // The cell is on the wall, and is neither clear nor margin.
-pub fn Clearing.has_room_at(self, x: Int, y: Int) -> Bool {
+pub fn Clearing.may_tile(self, x: Int, y: Int) -> Bool {
   claim never panics
 
   0 <= x < @width and 0 <= y < @height and every row in y - 1..=y + 1 {

@@ -10,7 +10,7 @@ fn Clearing.rows(self) -> List<Text> {
     @height,
     y => List
       .filled_by(@width, x => {
-        if @is_clear(x, y) { "x" } else if @has_room_at(x, y) { "#" } else { "." }
+        if @is_clear(x, y) { "x" } else if @may_tile(x, y) { "#" } else { "." }
       })
       .join(""),
   )

@@ -156,14 +156,14 @@ pub fn Curve.gap_to(self, other: Curve) -> F64 {
 }
 
 // The center lines of two pipes stay at least this far apart.
-pub const clearance = 0.39
+pub const min_gap = 0.39
 
 // Pipes that come this close read as one if they share a color. It's as large as it can be without
 // taking in the opposite pairs of four arcs that face each other, which may be 0.966 apart.
 const nearness = 0.94
 
 // Pipes that keep a gap with less than this to spare may be taken not to. The smallest tile's arcs
-// are 0.414 apart, so they do keep the clearance.
+// are 0.414 apart, so they do keep the minimum gap.
 const leeway = 0.02
 
 // Walks along this piece. Each step is too short to get within `gap` of the other, so no close pass
@@ -184,7 +184,7 @@ fn Curve.keeps_gap(self, other: Curve, gap: F64) -> Bool {
   @pieces.all(piece => other.pieces.all(other_piece => piece.keeps_gap(other_piece, gap)))
 }
 
-pub fn Curve.keeps_clear_of(self, other: Curve) -> Bool { @keeps_gap(other, clearance) }
+pub fn Curve.keeps_min_gap(self, other: Curve) -> Bool { @keeps_gap(other, min_gap) }
 
 pub fn Curve.comes_near(self, other: Curve) -> Bool { not @keeps_gap(other, nearness) }
 

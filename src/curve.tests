@@ -68,13 +68,13 @@ test "both edges of every pipe stay in its tile, so it can't touch one across a 
   }
 }
 
-test "opposite fans only clear each other when they're flattened" {
-  expect between(1, 0, 3, 1.0).keeps_clear_of(between(1, 1, 2, 1.0))
-  expect not between(2, 1, 6, 1.0).keeps_clear_of(between(2, 2, 5, 1.0))
-  expect between(2, 1, 6, 0.0).keeps_clear_of(between(2, 2, 5, 0.0))
+test "opposite fans only keep the minimum gap when they're flattened" {
+  expect between(1, 0, 3, 1.0).keeps_min_gap(between(1, 1, 2, 1.0))
+  expect not between(2, 1, 6, 1.0).keeps_min_gap(between(2, 2, 5, 1.0))
+  expect between(2, 1, 6, 0.0).keeps_min_gap(between(2, 2, 5, 0.0))
 }
 
-test "the clearance and nearness tests agree with comparing many points" (
+test "the tests for the minimum gap and for nearness agree with comparing many points" (
   size: TileSize,
   ends: [u8; 4],
   tenths: u8,
@@ -91,7 +91,7 @@ test "the clearance and nearness tests agree with comparing many points" (
     for other in others { nearest = min(nearest, (point - other).length()) }
   }
 
-  if first.keeps_clear_of(second) { expect nearest >= 0.39 } else { expect nearest < 0.46 }
+  if first.keeps_min_gap(second) { expect nearest >= 0.39 } else { expect nearest < 0.46 }
   if first.comes_near(second) { expect nearest < 0.99 } else { expect nearest >= 0.94 }
 }
 

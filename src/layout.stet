@@ -163,12 +163,12 @@ fn largest_from(
     and y < height
     and owners[y][x] == vacant
   claim result.x == x and result.y == y
-  claim has_room(owners, result, width, height)
+  claim is_vacant(owners, result, width, height)
     and would_do(result, width, height, may_tile, largest_at)
   claim every other: Square {
     if other.x == x
         and other.y == y
-        and has_room(owners, other, width, height)
+        and is_vacant(owners, other, width, height)
         and would_do(other, width, height, may_tile, largest_at) {
       other.size <= result.size
     }
@@ -178,7 +178,7 @@ fn largest_from(
     square = Square { x, y, size }
     if x % size == 0
         and y % size == 0
-        and has_room(owners, square, width, height)
+        and is_vacant(owners, square, width, height)
         and is_allowed(square, may_tile, largest_at) {
       return square
     }
@@ -187,7 +187,8 @@ fn largest_from(
   panic("the smallest tile goes anywhere")
 }
 
-fn has_room(owners: [List<Int>], square: Square, width: WallSize, height: WallSize) -> Bool {
+// The square is on the wall, and no tile has any of its cells yet.
+fn is_vacant(owners: [List<Int>], square: Square, width: WallSize, height: WallSize) -> Bool {
   square.x + square.size <= width
     and square.y + square.size <= height
     and every y in square.y..square.y + square.size {

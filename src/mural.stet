@@ -37,7 +37,7 @@ spec fn is_clear(sketch: Sketch, design: Design, x: Int, y: Int) -> Bool {
 }
 
 // The cell isn't clear, and touches no clear one by a side or a corner.
-spec fn has_room(sketch: Sketch, design: Design, x: Int, y: Int) -> Bool {
+spec fn may_tile(sketch: Sketch, design: Design, x: Int, y: Int) -> Bool {
   every row in y - 1..=y + 1 {
     every column in x - 1..=x + 1 { not is_clear(sketch, design, column, row) }
   }
@@ -86,7 +86,7 @@ pub fn paint(sketch: Sketch, design: Design) -> Mural uses nothing {
           square,
           design.width,
           design.height,
-          (x, y) => kept.has_room_at(x, y),
+          (x, y) => kept.may_tile(x, y),
           (x, y) => sketch.largest_at(design.width, design.height, x, y),
         )
       }
@@ -103,7 +103,7 @@ pub fn paint(sketch: Sketch, design: Design) -> Mural uses nothing {
   claim before svg.render(drawn, _, _, _) {
     every y in 0..design.height {
       every x in 0..design.width {
-        drawn.layout.is_tiled(x, y) == has_room(sketch, design, x, y)
+        drawn.layout.is_tiled(x, y) == may_tile(sketch, design, x, y)
       }
     }
   }
@@ -135,7 +135,7 @@ pub fn paint(sketch: Sketch, design: Design) -> Mural uses nothing {
   // It's only refused if there's no room for a tile, or for pipes that are over 33 wide.
   claim if fails TooWide(_) { design.pipe_width > 33 and brush.check_width failed }
   claim (fails NoRoom(_)) == every y in 0..design.height {
-    every x in 0..design.width { not has_room(sketch, design, x, y) }
+    every x in 0..design.width { not may_tile(sketch, design, x, y) }
   }
 
   // The loops that are said to be left are those of the wall in the picture.
@@ -153,13 +153,13 @@ pub fn paint(sketch: Sketch, design: Design) -> Mural uses nothing {
   var catalog = Catalog.new(), rng = random.new(design.seed)
   kept = Clearing(width, height, design.clear, sketch)
   prove every y in 0..height {
-    every x in 0..width { kept.has_room_at(x, y) == has_room(sketch, design, x, y) }
+    every x in 0..width { kept.may_tile(x, y) == may_tile(sketch, design, x, y) }
   }
 
   tiling = layout.divide(
     width,
     height,
-    (x, y) => kept.has_room_at(x, y),
+    (x, y) => kept.may_tile(x, y),
     (x, y) => sketch.largest_at(width, height, x, y),
   )
 

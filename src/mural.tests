@@ -29,7 +29,7 @@ fn model_is_clear(map: Sketch, design: Design, x: Int, y: Int) -> Bool {
     or 0 <= x < width and 0 <= y < height and map.is_clear_at(width, height, x, y)
 }
 
-fn model_has_room(map: Sketch, design: Design, x: Int, y: Int) -> Bool {
+fn model_may_tile(map: Sketch, design: Design, x: Int, y: Int) -> Bool {
   x < design.width and y < design.height and every near in 0..9 {
     not model_is_clear(map, design, x + near % 3 - 1, y + near / 3 - 1)
   }
@@ -48,7 +48,7 @@ fn model_tiles(map: Sketch, design: Design) -> List<Square> {
     if x >= width or y >= height { continue }
     cells = List.filled_by(size * size, i => (x + i % size, y + i / size))
     if cells.all(
-      ((a, b)) => model_has_room(map, design, a, b) and map.largest_at(width, height, a, b) >= size
+      ((a, b)) => model_may_tile(map, design, a, b) and map.largest_at(width, height, a, b) >= size
     ) {
       tiles.push(square)
       continue
@@ -122,7 +122,7 @@ test "that holds with one busy corner, and however many loops are absorbed" {
 }
 
 // The picture begins with a background, which has no offset and is as large as the view.
-fn expect_frame(map: Sketch, design: Design) {
+fn expect_background(map: Sketch, design: Design) {
   Design { width, height, palette, .. } = design
   lines = paint(map, design).svg.lines()
   expect attribute(lines[0], "width") == "{24 * width}"
@@ -133,13 +133,13 @@ fn expect_frame(map: Sketch, design: Design) {
 }
 
 test "the picture has the wall's shape, and the wall's color fills it" (job: Job) {
-  expect_frame(job.sketch(), job.design())
+  expect_background(job.sketch(), job.design())
 }
 
 test "that holds for a wide wall and a tall one, in every palette" {
   (width, height) = each((2, 1), (1, 2), (80, 48))
   design = Design { width, height, min_loop: 16, seed: 1, palette: each(Palette.all) }
-  expect_frame(sketch.parse("."), design)
+  expect_background(sketch.parse("."), design)
 }
 
 test "over half of a calm wall's pipe is in arcs with a radius of a cell or more" {
@@ -227,7 +227,7 @@ test "tiles cover just what's neither clear nor margin, and the counts are true"
   }
 
   expect_tiles_and_colors(map, design)
-  expect_frame(map, design)
+  expect_background(map, design)
 
   picture = paint(map, design)
   expect_undersized(picture.svg, job.min_loop, picture.undersized.left)
@@ -303,13 +303,13 @@ test "a wall whose bends all turn away from what's clear may have wider pipes" {
 }
 
 test "on every wall of 3 by 3, a width is refused just if it would crowd what's clear" {
-  crosses = each(0..512)
+  x_bits = each(0..512)
   var text = "", kept = List<Area>()
   for cell in 0..9 {
-    is_crossed = (crosses >> cell) % 2 == 1
+    is_x = (x_bits >> cell) % 2 == 1
     low = vec2(F64(cell % 3), F64(cell / 3)) * 1000.0
-    if is_crossed { kept.push(Area { low, high: low + vec2(1000.0, 1000.0) }) }
-    text.add(if is_crossed { "x" } else { "." })
+    if is_x { kept.push(Area { low, high: low + vec2(1000.0, 1000.0) }) }
+    text.add(if is_x { "x" } else { "." })
     if cell % 3 == 2 { text.add("\n") }
   }
 

@@ -1,5 +1,5 @@
-// A wiring together with the shapes of its pipes. A Pattern is only made if its pipes keep clear of
-// each other, so no tile can have pipes that touch.
+// A wiring together with the shapes of its pipes. A Pattern is only made if its pipes keep the
+// minimum gap, so no tile can have pipes that touch.
 import ./curve { Curve }
 import ./wiring { TileSize, Wiring }
 
@@ -21,7 +21,7 @@ pub type Pattern {
   claim @curves.size == @wiring.partners.size and @lengths.size == @wiring.partners.size
   // A pipe is as long from either end.
   claim every opening, partner in @wiring.partners { @lengths[opening] == @lengths[partner] }
-  claim are_clear(@curves, @wiring.partners)
+  claim all_keep_min_gap(@curves, @wiring.partners)
   claim has_all_neighbors(@neighbors, @wiring, @curves)
 
 // The length of all its pipes together.
@@ -31,12 +31,11 @@ pub fn Pattern.length(self) -> Int { @lengths.sum() / 2 }
 // long as two sides.
 pub fn max_length(size: TileSize) -> Int { 4 * size * size * units_per_cell }
 
-// Every two pipes have passed the clearance test. Each is measured as it's drawn from its lower
-// end.
-spec fn are_clear(curves: [Curve], partners: [Int]) -> Bool {
+// Every two pipes were measured to keep the minimum gap, each as it's drawn from its lower end.
+spec fn all_keep_min_gap(curves: [Curve], partners: [Int]) -> Bool {
   curves.size <= partners.size and every b in 0..curves.size {
     every a in 0..b {
-      if a < partners[a] and b < partners[b] { curves[b].keeps_clear_of(curves[a]) }
+      if a < partners[a] and b < partners[b] { curves[b].keeps_min_gap(curves[a]) }
     }
   }
 }
@@ -94,7 +93,7 @@ fn draw_with(wiring: Wiring, roundness: F64) -> Pattern? {
       if wiring.partners[a] < opening { lengths[a] == lengths[wiring.partners[a]] }
     }
 
-    invariant are_clear(curves, wiring.partners)
+    invariant all_keep_min_gap(curves, wiring.partners)
 
     if partner < curves.size {  // This pipe was already drawn from its other end.
       curves.push(curves[partner].reversed())
@@ -105,7 +104,7 @@ fn draw_with(wiring: Wiring, roundness: F64) -> Pattern? {
     prove opening != partner
     pipe = curve.between(wiring.size, opening, partner, roundness)
     for earlier, other in curves {
-      if earlier < wiring.partners[earlier] and not pipe.keeps_clear_of(other) { return none }
+      if earlier < wiring.partners[earlier] and not pipe.keeps_min_gap(other) { return none }
     }
 
     strain += pipe.strain()
