@@ -1,11 +1,12 @@
-// These tests run the real main on a simulated machine.
+// These tests run the real main on a simulated machine. Those in command/ each take one subject,
+// and use the helpers here.
 import server/scenarios {
   CommandResult, check_all_or_nothing, read_file, run_command, start_command, write_file,
 }
 import ./absorb { Tally }
 import ./strokes
 
-fn with_tool(scene: fn()) {
+pub fn with_tool(scene: fn()) {
   scenarios.run(
     main,
     autostart: false,
@@ -14,11 +15,19 @@ fn with_tool(scene: fn()) {
   )
 }
 
-fn failure(exit_code: u8, message: Str) -> CommandResult {
+pub fn success(svg: Str, line: Str) -> CommandResult {
+  CommandResult { exit_code: 0, stdout: svg, stderr: "winding-tiles: {line}\n" }
+}
+
+pub fn failure(exit_code: u8, message: Str) -> CommandResult {
   CommandResult { exit_code, stderr: "winding-tiles: {message}\n" }
 }
 
-fn calm_picture(options: Str) -> Text {
+pub fn too_large(size: Str) -> CommandResult {
+  failure(2, "a wall of {size} cells is too large; it may have 1,000,000 in all")
+}
+
+pub fn calm_picture(options: Str) -> Text {
   result = run_command("- {options}", input: ".\n")
   expect result.exit_code == 0
   result.stdout
@@ -47,16 +56,6 @@ test "the map decides how many tiles there are" with scenarios {
     expect run_command("calm --width 8 --height 8").stderr.contains(" 1 tile, 16 paths")
     expect run_command("busy --width 8 --height 8").stderr.contains(" 64 tiles, ")
     expect run_command("- --width 8 --height 8", input: "4").stderr.contains(" 4 tiles, ")
-  })
-}
-
-test "a seed gives the same picture again, printed or saved, and another seed doesn't"
-    with scenarios {
-  with_tool(() => {
-    printed = run_command("--width 24 --height 16 --seed 7").stdout
-    expect run_command("--width 24 --height 16 --seed 7 -o wall.svg").stdout == ""
-    expect read_file("wall.svg") == printed
-    expect run_command("--width 24 --height 16 --seed 8").stdout != printed
   })
 }
 
@@ -204,8 +203,6 @@ test "mistakes are explained, and write nothing" with scenarios {
       == failure(1, "line 2: this row is 1 wide, but the first is 2")
     expect run_command("-", input: "") == failure(1, "the map has no rows")
     expect run_command("lost") == failure(2, `"lost": no such file or folder`)
-    expect run_command("calm -o ./calm") == failure(2, "--out is the map")
-    expect run_command("calm -o lost/wall.svg").exit_code == 3
     for arguments in [
       "--width 0", "--height 1000001", "--palette mud", "--seed x", "--min-loop -1",
     ] {
@@ -214,10 +211,6 @@ test "mistakes are explained, and write nothing" with scenarios {
 
     expect read_file("old.svg") == "old" and read_file("calm") == ".\n"
   })
-}
-
-fn too_large(size: Str) -> CommandResult {
-  failure(2, "a wall of {size} cells is too large; it may have 1,000,000 in all")
 }
 
 test "a wall of over a million cells is refused, whatever its shape" with scenarios {
@@ -379,10 +372,6 @@ test "a wall that's too large is reported as that, whatever is kept clear" with 
   })
 }
 
-fn drawn(svg: Str, line: Str) -> CommandResult {
-  CommandResult { exit_code: 0, stdout: svg, stderr: "winding-tiles: {line}\n" }
-}
-
 test "pipes of 25 on a busy wall" with scenarios {
   svg = """
     <svg xmlns="http://www.w3.org/2000/svg" width="48" height="48" viewBox="0 0 2000 2000">
@@ -400,7 +389,7 @@ test "pipes of 25 on a busy wall" with scenarios {
   line = "4 tiles, 4 paths, 0 undersized loops found, 0 left after 0 turns and 0 rewirings"
   with_tool(() => {
     result = run_command("- --width 2 --height 2 --pipe-width 25", input: "#\n")
-    expect result == drawn(svg, line)
+    expect result == success(svg, line)
   })
 }
 
@@ -419,7 +408,7 @@ test "the finest pipes" with scenarios {
   line = "1 tile, 2 paths, 0 undersized loops found, 0 left after 0 turns and 0 rewirings"
   with_tool(() => {
     result = run_command("- --width 1 --height 1 --pipe-width 5", input: "#\n")
-    expect result == drawn(svg, line)
+    expect result == success(svg, line)
   })
 }
 
@@ -444,7 +433,7 @@ test "pipes of 32 in a calm tile" with scenarios {
   line = "1 tile, 8 paths, 0 undersized loops found, 0 left after 0 turns and 0 rewirings"
   with_tool(() => {
     result = run_command("- --width 4 --height 4 --seed 3 --pipe-width 32", input: ".\n")
-    expect result == drawn(svg, line)
+    expect result == success(svg, line)
   })
 }
 
@@ -467,7 +456,7 @@ test "pipes of 36, with another palette" with scenarios {
   line = "8 tiles, 6 paths, 0 undersized loops found, 0 left after 0 turns and 0 rewirings"
   with_tool(() => {
     result = run_command("- --width 4 --height 2 --palette plaster --pipe-width 36", input: "6#\n")
-    expect result == drawn(svg, line)
+    expect result == success(svg, line)
   })
 }
 
@@ -488,7 +477,7 @@ test "pipes of 20, in bends too" with scenarios {
       "- --width 5 --height 5 --pipe-width 20",
       input: "xxxxx\nx...x\nx...x\nx...x\nxxxxx\n",
     )
-    expect result == drawn(svg, line)
+    expect result == success(svg, line)
   })
 }
 
@@ -536,96 +525,5 @@ test "the help gives the unit and the default of --pipe-width" with scenarios {
     expect run_command("--help").stdout.contains(
       "--pipe-width N   the pipes' width, in hundredths of a cell (5 to 50) (32 by default)"
     )
-  })
-}
-
-fn not_svg(name: Str) -> CommandResult {
-  failure(2, "--out {name} names another format, but the picture can only be saved as SVG")
-}
-
-test "a picture isn't saved as a PNG or a PPM" with scenarios {
-  with_tool(() => {
-    write_file("wall.png", "old")
-    expect run_command("-o wall.png") == not_svg("wall.png")
-    expect run_command("--out Wall.PPM") == not_svg("Wall.PPM")
-    expect read_file("wall.png") == "old" and read_file("Wall.PPM") is none
-
-    line = "1 tile, 2 paths, 0 undersized loops found, 0 left after 0 turns and 0 rewirings"
-    expect run_command("- --width 1 --height 1 -o wall.png.svg", input: "#\n") == drawn("", line)
-    expect run_command("--width 1001 --height 1000 -o wall.jpg") == too_large("1,001 by 1,000")
-  })
-}
-
-// Each bit of `capitals` says how one letter is written.
-fn in_mixed_case(ending: Str, capitals: u8) -> Text {
-  var mixed = ""
-  for place, letter in ending.bytes {
-    mixed.push_char(
-      Char(if ((capitals >> (place % 8)) & 1) == 1 { letter.upper_ascii() } else { letter })
-    )
-  }
-
-  mixed
-}
-
-fn names(ending: Str, capitals: u8) -> List<Text> {
-  ["wall", "art.png/wall", "", "wall.svg", "façade"].map(
-    stem => "{stem}{in_mixed_case(ending, capitals)}"
-  )
-}
-
-test "no file is made or changed if its name ends as another format's does" (capitals: u8)
-    with scenarios {
-  with_tool(() => {
-    for ending in [".png", ".ppm", ".jpg", ".jpeg", ".pdf"] {
-      for name in names(ending, capitals) {
-        expect run_command("calm --width 1 --height 1 -o {name}") == not_svg(name)
-        expect read_file(name) is none
-        write_file(name, "old")
-        expect run_command("calm --width 1 --height 1 --out={name}") == not_svg(name)
-        expect read_file(name) == "old"
-      }
-    }
-  })
-}
-
-test "every other name is saved" (capitals: u8) with scenarios {
-  set_time_limit(120s)
-  with_tool(() => {
-    picture = calm_picture("--width 1 --height 1")
-    write_file("art.png/old.svg", "old")
-    for ending in [".svg", ".png.svg", "png", "_jpg", ".pngs", ".pdf.", ".jpe", ".gif"] {
-      for name in names(ending, capitals) {
-        expect run_command("calm --width 1 --height 1 -o {name}").exit_code == 0
-        expect read_file(name) == picture
-      }
-    }
-  })
-}
-
-test "another format is reported after the wall and the map, and before the picture is made"
-    with scenarios {
-  with_tool(() => {
-    expect run_command("--clear 80,0,1,1 -o wall.png")
-      == failure(2, "--clear 80,0,1,1 doesn't fit on the wall")
-    expect run_command("- -o wall.png", input: "") == failure(1, "the map has no rows")
-
-    write_file("map.png", ".\n")
-    expect run_command("map.png -o map.png") == not_svg("map.png")
-    expect run_command("calm -o lost/wall.png") == not_svg("lost/wall.png")
-    expect run_command("--clear 0,0,80,48 -o wall.png") == not_svg("wall.png")
-    expect run_command("--pipe-width 50 -o wall.png") == not_svg("wall.png")
-  })
-}
-
-test "whatever fails, the saved picture is the old one or the new one" with scenarios {
-  with_tool(() => check_all_or_nothing("busy --width 2 --height 2 -o old.svg"))
-}
-
-test "a reader that goes away ends the tool with 141" with scenarios {
-  with_tool(() => {
-    process = start_command("calm")
-    process.close_output()
-    expect process.wait_for_exit(1m) == 141
   })
 }
