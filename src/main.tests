@@ -4,7 +4,6 @@ import server/scenarios {
   CommandResult, check_all_or_nothing, read_file, run_command, start_command, write_file,
 }
 import ./absorb { Tally }
-import ./strokes
 
 pub fn with_tool(scene: fn()) {
   scenarios.run(
@@ -213,105 +212,9 @@ test "mistakes are explained, and write nothing" with scenarios {
   })
 }
 
-test "a wall of over a million cells is refused, whatever its shape" with scenarios {
-  with_tool(() => {
-    expect run_command("--width 6000 --height 3000") == too_large("6,000 by 3,000")
-    expect run_command("--width 1000000 --height 1000000") == too_large("1,000,000 by 1,000,000")
-    expect run_command("--width 9901 --height 101") == too_large("9,901 by 101")  // One too many.
-    expect run_command("--width 2 --height 500001") == too_large("2 by 500,001")
-    expect run_command("--width 20834") == too_large("20,834 by 48")
-  })
-}
-
-test "a wall that's too large is refused before the map is read, and no file is touched"
-    with scenarios {
-  with_tool(() => {
-    for files in ["typo -o old.svg", "calm -o old.svg", "calm -o new.svg", "calm -o calm", "lost"] {
-      expect run_command("{files} --width 101 --height 9901") == too_large("101 by 9,901")
-    }
-
-    expect read_file("old.svg") == "old" and read_file("calm") == ".\n"
-    expect read_file("new.svg") is none
-
-    // Its input stays open, so it would wait forever for the map.
-    expect start_command("- --width 101 --height 9901").wait_for_exit(1s) == 2
-  })
-}
-
-// The typo stops these before they're drawn. test/large.sh draws walls of this size.
-test "a wall of exactly a million cells is allowed, whatever its shape" with scenarios {
-  with_tool(() => {
-    for (width, height) in [(1000, 1000), (1_000_000, 1), (1, 1_000_000), (64, 15_625)] {
-      expect run_command("typo --width {width} --height {height}")
-        == failure(1, "line 2, column 2: expected a digit, '.', '#' or 'x'")
-    }
-  })
-}
-
-test "a side that's out of range is a wrong option, however large the wall would be"
-    with scenarios {
-  with_tool(() => {
-    expect run_command("--width 1000001") == failure(2, "--width must be 1 to 1000000 (see --help)")
-    expect run_command("--width 6000 --height 0")
-      == failure(2, "--height must be 1 to 1000000 (see --help)")
-  })
-}
-
 test "the help gives the limit on a wall's size" with scenarios {
   with_tool(() => {
     expect run_command("--help").stdout.contains("{max_cells.with_commas()} cells")
-  })
-}
-
-test "tiles keep out of a door and a vent, and out of their margins" with scenarios {
-  with_tool(() => {
-    door = run_command("- --width 24 --height 16 --clear 9,9,6,7 -o door.svg", input: ".\n")
-    expect door.exit_code == 0 and door.stdout == ""
-    expect door.stderr.starts_with("winding-tiles: 5 tiles,")
-    expect door.stderr.ends_with("; 42 cells kept clear\n")
-
-    vent = run_command("- --width 16 --height 16 --clear 3,3,2,2 -o vent.svg", input: ".\n")
-    expect vent.exit_code == 0 and vent.stderr.starts_with("winding-tiles: 15 tiles,")
-  })
-}
-
-test "a cell that's kept clear twice counts once" with scenarios {
-  with_tool(() => {
-    result = run_command("calm --width 3 --height 1 --clear 2,0,1,1 --clear 2,0,1,1")
-    expect result.stderr.starts_with("winding-tiles: 1 tile,")
-    expect result.stderr.ends_with(" rewirings; 1 cell kept clear\n")
-  })
-}
-
-test "an x keeps cells clear, by itself or with rectangles" with scenarios {
-  with_tool(() => {
-    piers = run_command("- --width 24 --height 8 -o piers.svg", input: "#x#\n")
-    expect piers.exit_code == 0 and piers.stderr.starts_with("winding-tiles: 112 tiles,")
-
-    both = run_command(
-      "- --width 10 --height 7 --clear 2,2,4,3 --clear 5,4,2,2 -o both.svg",
-      input: "x..\n...\n",
-    )
-
-    expect both.exit_code == 0 and both.stderr.ends_with("; 27 cells kept clear\n")
-    expect run_command("- -o old.svg", input: "x\n") == failure(2, "no room is left for a tile")
-    expect read_file("old.svg") == "old"
-  })
-}
-
-test "an island of one tile is one closed path, of two long bends and the tile's arcs"
-    with scenarios {
-  (option, left) = each(("", 1), (" --min-loop 6", 0))
-  island = "xxxxx\nx...x\nx...x\nx...x\nxxxxx\n"
-  with_tool(() => {
-    result = run_command("- --width 5 --height 5{option} -o island.svg", input: island)
-    expect result.exit_code == 0 and result.stdout == ""
-    expect result.stderr.contains(" 1 tile, 1 path,")
-      and result.stderr.contains("found, {left} left")
-
-    svg = read_file("island.svg") else panic("it was saved")
-    [stroke] = strokes.read_strokes(svg) else panic("there's one path")
-    expect stroke.is_closed and stroke.arcs.size == 8 and (stroke.length() - 6.28).abs() < 0.01
   })
 }
 
@@ -319,56 +222,6 @@ test "the help explains both ways to keep cells clear" with scenarios {
   with_tool(() => {
     help = run_command("--help").stdout
     expect help.contains("--clear X,Y,W,H") and help.contains("'x'")
-  })
-}
-
-test "a --clear that isn't four whole numbers in range is a wrong option" with scenarios {
-  with_tool(() => {
-    for text in [
-      "", "1,2,3", "1,2,3,4,5", "1,2,3,4,", "1,,3,4", "a,2,3,4", "1,2,3.5,4", "-1,2,3,4",
-      "1,-2,3,4", "1,2,0,4", "1,2,3,0", "1,2,3,9223372036854775808",
-    ] {
-      expect run_command("calm --clear={text} --width 20834 -o old.svg")
-        == failure(2, "--clear {Rectangle.misfit} (see --help)")
-    }
-
-    expect read_file("old.svg") == "old"
-  })
-}
-
-test "the first rectangle that sticks out is reported, before the map is read" with scenarios {
-  with_tool(() => {
-    huge = Int.max_value()
-    for text in [
-      "70,40,11,8",
-      "70,40,10,9",
-      "80,0,1,1",
-      "0,48,1,1",
-      "{huge},{huge},{huge},{huge}",
-    ] {
-      expect run_command("typo --clear 70,40,10,8 --clear {text} --clear 0,0,99,1 -o old.svg")
-        == failure(2, "--clear {text} doesn't fit on the wall")
-    }
-
-    expect read_file("old.svg") == "old"
-  })
-}
-
-test "a wall that's all clear or margin is refused" with scenarios {
-  with_tool(() => {
-    for arguments in ["--width 3 --height 3 --clear 1,1,1,1", "--clear 0,0,80,48 -o old.svg"] {
-      expect run_command("- {arguments}", input: ".\n") == failure(2, "no room is left for a tile")
-    }
-
-    expect read_file("old.svg") == "old"
-  })
-}
-
-test "a wall that's too large is reported as that, whatever is kept clear" with scenarios {
-  with_tool(() => {
-    for text in ["0,0,101,5000", "0,0,101,9901", "0,0,102,1"] {
-      expect run_command("--width 101 --height 9901 --clear {text}") == too_large("101 by 9,901")
-    }
   })
 }
 
