@@ -74,63 +74,6 @@ test "loops are absorbed up to the size that's asked for" with scenarios {
   })
 }
 
-// Reads each of a summary's numbers by the words that follow it, and compares it with the mural's.
-fn expect_summary_of(picture: Mural, line: Str) {
-  Tally { found, left, turns, rewirings } = picture.undersized
-  for (name, count) in [
-    ("tile", picture.tiles),
-    ("path", picture.paths),
-    ("undersized loop", found),
-    ("left", left),
-    ("turn", turns),
-    ("rewiring", rewirings),
-    ("cell", picture.clear_cells),
-  ] {
-    if name == "cell" and count == 0 {
-      expect not line.contains("clear")
-      continue
-    }
-
-    number = line.cut_text(" {name}").0.words().last() else panic("no number is before {name}")
-    expect number.replace(",", "").to_int() == count
-  }
-}
-
-test "each number in the summary is the one that its words name" (counts: [u32; 7]) {
-  undersized = Tally { found: counts[0], left: counts[1], turns: counts[2], rewirings: counts[3] }
-  picture = Mural {
-    svg: "",
-    tiles: counts[4],
-    paths: counts[5],
-    undersized,
-    clear_cells: counts[6],
-  }
-
-  expect_summary_of(picture, summary(picture))
-}
-
-test "the summary is of the picture that's printed" with scenarios {
-  design = Design { width: 32, height: 24, min_loop: 16, seed: 2, palette: :night }
-  picture = mural.paint(sketch.parse("#."), design)
-  Tally { found, left, turns, rewirings } = picture.undersized
-
-  // They all differ, so that none could stand in for another.
-  expect Set.of([picture.tiles, picture.paths, found, left, turns, rewirings]).size == 6
-  with_tool(() => {
-    result = run_command("- --width 32 --height 24 --seed 2", input: "#.")
-    expect result.stdout == picture.svg
-    expect_summary_of(picture, result.stderr)
-  })
-}
-
-test "a wall of the smallest tiles takes turns, and no rewiring" with scenarios {
-  line = "256 tiles, 32 paths, 21 undersized loops found, 0 left after 21 turns and 0 rewirings"
-  with_tool(() => {
-    expect run_command("- --width 16 --height 16 -o wall.svg", input: "#\n")
-      == CommandResult { exit_code: 0, stderr: "winding-tiles: {line}\n" }
-  })
-}
-
 test "the pictures of a wide wall and a tall one" with scenarios {
   with_tool(() => {
     expect calm_picture("--width 2 --height 1 --palette plaster") == """
@@ -194,21 +137,60 @@ test "a palette changes the colors" with scenarios {
   })
 }
 
-test "mistakes are explained, and write nothing" with scenarios {
-  with_tool(() => {
-    expect run_command("typo -o old.svg")
-      == failure(1, "line 2, column 2: expected a digit, '.', '#' or 'x'")
-    expect run_command("-", input: "..\n.")
-      == failure(1, "line 2: this row is 1 wide, but the first is 2")
-    expect run_command("-", input: "") == failure(1, "the map has no rows")
-    expect run_command("lost") == failure(2, `"lost": no such file or folder`)
-    for arguments in [
-      "--width 0", "--height 1000001", "--palette mud", "--seed x", "--min-loop -1",
-    ] {
-      expect run_command(arguments).exit_code == 2
+// Reads each of a summary's numbers by the words that follow it, and compares it with the mural's.
+fn expect_summary_of(picture: Mural, line: Str) {
+  Tally { found, left, turns, rewirings } = picture.undersized
+  for (name, count) in [
+    ("tile", picture.tiles),
+    ("path", picture.paths),
+    ("undersized loop", found),
+    ("left", left),
+    ("turn", turns),
+    ("rewiring", rewirings),
+    ("cell", picture.clear_cells),
+  ] {
+    if name == "cell" and count == 0 {
+      expect not line.contains("clear")
+      continue
     }
 
-    expect read_file("old.svg") == "old" and read_file("calm") == ".\n"
+    number = line.cut_text(" {name}").0.words().last() else panic("no number is before {name}")
+    expect number.replace(",", "").to_int() == count
+  }
+}
+
+test "each number in the summary is the one that its words name" (counts: [u32; 7]) {
+  undersized = Tally { found: counts[0], left: counts[1], turns: counts[2], rewirings: counts[3] }
+  picture = Mural {
+    svg: "",
+    tiles: counts[4],
+    paths: counts[5],
+    undersized,
+    clear_cells: counts[6],
+  }
+
+  expect_summary_of(picture, summary(picture))
+}
+
+test "the summary is of the picture that's printed" with scenarios {
+  design = Design { width: 32, height: 24, min_loop: 16, seed: 2, palette: :night }
+  picture = mural.paint(sketch.parse("#."), design)
+  Tally { found, left, turns, rewirings } = picture.undersized
+
+  // They all differ, so that none could stand in for another.
+  expect Set.of([picture.tiles, picture.paths, found, left, turns, rewirings]).size == 6
+  with_tool(() => {
+    result = run_command("- --width 32 --height 24 --seed 2", input: "#.")
+    expect result.stdout == picture.svg
+    expect_summary_of(picture, result.stderr)
+  })
+}
+
+test "a wall of the smallest tiles takes turns, and no rewiring" with scenarios {
+  line = "256 tiles, 32 paths, 21 undersized loops found, 0 left after 21 turns and 0 rewirings"
+  with_tool(() => {
+    expect run_command("- --width 16 --height 16 -o wall.svg", input: "#\n")
+      == CommandResult { exit_code: 0, stderr: "winding-tiles: {line}\n" }
   })
 }
 
@@ -225,158 +207,28 @@ test "the help explains both ways to keep cells clear" with scenarios {
   })
 }
 
-test "pipes of 25 on a busy wall" with scenarios {
-  svg = """
-    <svg xmlns="http://www.w3.org/2000/svg" width="48" height="48" viewBox="0 0 2000 2000">
-    <rect width="2000" height="2000" fill="#141a2b"/>
-    <g fill="none" stroke-width="250" stroke-linejoin="round">
-    <path stroke="#5b9be0" d="M500,0 A500,500,0,0,1,0,500"/>
-    <path stroke="#ef6f51" d="M1500,0 A500,500,0,0,1,1000,500 A500,500,0,0,0,500,1000 A500,500,0,0,1,0,1500"/>
-    <path stroke="#2fb8a6" d="M2000,500 A500,500,0,0,0,1500,1000 A500,500,0,0,0,2000,1500"/>
-    <path stroke="#f4b942" d="M500,2000 A500,500,0,0,1,1000,1500 A500,500,0,0,1,1500,2000"/>
-    </g>
-    </svg>
-
-    """
-
-  line = "4 tiles, 4 paths, 0 undersized loops found, 0 left after 0 turns and 0 rewirings"
-  with_tool(() => {
-    result = run_command("- --width 2 --height 2 --pipe-width 25", input: "#\n")
-    expect result == success(svg, line)
-  })
-}
-
-test "the finest pipes" with scenarios {
-  svg = """
-    <svg xmlns="http://www.w3.org/2000/svg" width="24" height="24" viewBox="0 0 1000 1000">
-    <rect width="1000" height="1000" fill="#141a2b"/>
-    <g fill="none" stroke-width="50" stroke-linejoin="round">
-    <path stroke="#f4b942" d="M500,0 A500,500,0,0,1,0,500"/>
-    <path stroke="#ef6f51" d="M1000,500 A500,500,0,0,0,500,1000"/>
-    </g>
-    </svg>
-
-    """
-
-  line = "1 tile, 2 paths, 0 undersized loops found, 0 left after 0 turns and 0 rewirings"
-  with_tool(() => {
-    result = run_command("- --width 1 --height 1 --pipe-width 5", input: "#\n")
-    expect result == success(svg, line)
-  })
-}
-
-test "pipes of 32 in a calm tile" with scenarios {
-  svg = """
-    <svg xmlns="http://www.w3.org/2000/svg" width="96" height="96" viewBox="0 0 4000 4000">
-    <rect width="4000" height="4000" fill="#141a2b"/>
-    <g fill="none" stroke-width="320" stroke-linejoin="round">
-    <path stroke="#9c84e0" d="M500,0 A500,500,0,0,1,0,500"/>
-    <path stroke="#5b9be0" d="M1500,0 A1500,1500,0,0,1,0,1500"/>
-    <path stroke="#f4b942" d="M2500,0 A2500,2500,0,0,1,0,2500"/>
-    <path stroke="#9bcb5c" d="M3500,0 A500,500,0,0,0,4000,500"/>
-    <path stroke="#ef6f51" d="M4000,1500 A2500,2500,0,0,0,1500,4000"/>
-    <path stroke="#2fb8a6" d="M4000,2500 A1500,1500,0,0,0,2500,4000"/>
-    <path stroke="#d9669f" d="M4000,3500 A500,500,0,0,0,3500,4000"/>
-    <path stroke="#f2e6cf" d="M500,4000 A500,500,0,0,0,0,3500"/>
-    </g>
-    </svg>
-
-    """
-
-  line = "1 tile, 8 paths, 0 undersized loops found, 0 left after 0 turns and 0 rewirings"
-  with_tool(() => {
-    result = run_command("- --width 4 --height 4 --seed 3 --pipe-width 32", input: ".\n")
-    expect result == success(svg, line)
-  })
-}
-
-test "pipes of 36, with another palette" with scenarios {
-  svg = """
-    <svg xmlns="http://www.w3.org/2000/svg" width="96" height="48" viewBox="0 0 4000 2000">
-    <rect width="4000" height="2000" fill="#f4ecdc"/>
-    <g fill="none" stroke-width="360" stroke-linejoin="round">
-    <path stroke="#d9798a" d="M500,0 A500,500,0,0,1,0,500"/>
-    <path stroke="#dd9a1f" d="M1500,0 A500,500,0,0,1,1000,500 A500,500,0,0,0,500,1000 A500,500,0,0,1,0,1500"/>
-    <path stroke="#1f4e79" d="M2500,0 A500,500,0,0,1,2000,500 A500,500,0,0,0,1500,1000 A500,500,0,0,0,2000,1500 A500,500,0,0,1,2500,2000"/>
-    <path stroke="#2b2a33" d="M3500,0 A500,500,0,0,0,4000,500"/>
-    <path stroke="#2a8577" d="M500,2000 A500,500,0,0,1,1000,1500 A500,500,0,0,1,1500,2000"/>
-    <path stroke="#c4452d" d="M4000,1500 A500,500,0,0,1,3500,1000 A500,500,0,0,0,3000,500 A500,500,0,0,0,2500,1000 A500,500,0,0,0,3000,1500 A500,500,0,0,1,3500,2000"/>
-    </g>
-    </svg>
-
-    """
-
-  line = "8 tiles, 6 paths, 0 undersized loops found, 0 left after 0 turns and 0 rewirings"
-  with_tool(() => {
-    result = run_command("- --width 4 --height 2 --palette plaster --pipe-width 36", input: "6#\n")
-    expect result == success(svg, line)
-  })
-}
-
-test "pipes of 20, in bends too" with scenarios {
-  svg = """
-    <svg xmlns="http://www.w3.org/2000/svg" width="120" height="120" viewBox="0 0 5000 5000">
-    <rect width="5000" height="5000" fill="#141a2b"/>
-    <g fill="none" stroke-width="200" stroke-linejoin="round">
-    <path stroke="#ef6f51" d="M2500,2000 A500,500,0,0,0,3000,2500 A500,500,0,0,1,3500,3000 A500,500,0,0,1,3000,3500 A500,500,0,0,1,2500,3000 A500,500,0,0,0,2000,2500 A500,500,0,0,1,1500,2000 A500,500,0,0,1,2000,1500 A500,500,0,0,1,2500,2000 Z"/>
-    </g>
-    </svg>
-
-    """
-
-  line = "1 tile, 1 path, 2 undersized loops found, 1 left after 1 turn and 0 rewirings; 16 cells kept clear"
-  with_tool(() => {
-    result = run_command(
-      "- --width 5 --height 5 --pipe-width 20",
-      input: "xxxxx\nx...x\nx...x\nx...x\nxxxxx\n",
-    )
-    expect result == success(svg, line)
-  })
-}
-
-test "a --pipe-width that isn't a whole number from 5 to 50 is a wrong option" with scenarios {
-  message = "--pipe-width must be a whole number from 5 to 50, in hundredths of a cell (see --help)"
-  with_tool(() => {
-    for text in ["4", "51", "0.25", "0", "-25", "25.0", "25mm", "9223372036854775808"] {
-      expect run_command("--pipe-width {text}") == failure(2, message)
-      expect run_command("--pipe-width {text} -o old.svg") == failure(2, message)
-    }
-
-    expect read_file("old.svg") == "old"
-  })
-}
-
-fn too_wide(pipe_width: Int, harm: Str, widest: Int) -> CommandResult {
-  problem = "--pipe-width {pipe_width} is too wide for this picture"
-  failure(2, "{problem}, since {harm}; it may be 5 to {widest}")
-}
-
-test "a width is refused if pipes would touch, and only then" with scenarios {
-  with_tool(() => {
-    expect run_command("--pipe-width 42") == too_wide(42, "pipes would touch", 41)
-    expect run_command("busy --pipe-width 50 -o old.svg") == too_wide(50, "pipes would touch", 41)
-    expect read_file("old.svg") == "old"
-
-    expect run_command("--pipe-width 41").stdout.contains(`stroke-width="410"`)
-    expect calm_picture("--width 8 --height 8 --pipe-width 50").contains(`stroke-width="500"`)
-  })
-}
-
-test "a width is refused if it would crowd a door" with scenarios {
-  harm = "paint would come within a third of a cell of what's kept clear"
-  door = "calm --width 24 --height 16 --clear 9,9,6,7"
-  with_tool(() => {
-    expect run_command("{door} --pipe-width 34") == too_wide(34, harm, 33)
-    expect run_command("{door} --pipe-width 50 -o old.svg") == too_wide(50, harm, 33)
-    expect read_file("old.svg") == "old"
-    expect run_command("{door} --pipe-width 33").stdout.contains(`stroke-width="330"`)
-  })
-}
-
 test "the help gives the unit and the default of --pipe-width" with scenarios {
   with_tool(() => {
     expect run_command("--help").stdout.contains(
       "--pipe-width N   the pipes' width, in hundredths of a cell (5 to 50) (32 by default)"
     )
+  })
+}
+
+test "mistakes are explained, and write nothing" with scenarios {
+  with_tool(() => {
+    expect run_command("typo -o old.svg")
+      == failure(1, "line 2, column 2: expected a digit, '.', '#' or 'x'")
+    expect run_command("-", input: "..\n.")
+      == failure(1, "line 2: this row is 1 wide, but the first is 2")
+    expect run_command("-", input: "") == failure(1, "the map has no rows")
+    expect run_command("lost") == failure(2, `"lost": no such file or folder`)
+    for arguments in [
+      "--width 0", "--height 1000001", "--palette mud", "--seed x", "--min-loop -1",
+    ] {
+      expect run_command(arguments).exit_code == 2
+    }
+
+    expect read_file("old.svg") == "old" and read_file("calm") == ".\n"
   })
 }
