@@ -1,8 +1,6 @@
 // These tests run the real main on a simulated machine. Those in command/ each take one subject,
 // and use the helpers here.
-import server/scenarios {
-  CommandResult, check_all_or_nothing, read_file, run_command, start_command, write_file,
-}
+import server/scenarios { CommandResult, read_file, run_command, write_file }
 import ./absorb { Tally }
 
 pub fn with_tool(scene: fn()) {
@@ -30,6 +28,17 @@ pub fn calm_picture(options: Str) -> Text {
   result = run_command("- {options}", input: ".\n")
   expect result.exit_code == 0
   result.stdout
+}
+
+// Each file on the simulated machine, with its contents.
+pub fn all_files() -> Map<Text, List<u8>> { scenarios.main_host().edit_disk(disk => disk.files) }
+
+// Runs a command that mustn't change any file, or create one.
+pub fn run_leaving_files(arguments: Str, input: [u8] = []) -> CommandResult {
+  before = all_files()
+  result = run_command(arguments, input)
+  expect all_files() == before
+  result
 }
 
 test "with no arguments it prints a picture" with scenarios {
@@ -124,6 +133,24 @@ test "the picture of one calm tile, which is four fans of arcs" with scenarios {
       <path stroke="#f2e6cf" d="M2500,8000 A2500,2500,0,0,0,0,5500"/>
       <path stroke="#d9669f" d="M1500,8000 A1500,1500,0,0,0,0,6500"/>
       <path stroke="#2fb8a6" d="M500,8000 A500,500,0,0,0,0,7500"/>
+      </g>
+      </svg>
+
+      """
+  })
+}
+
+test "a map may have a byte-order mark, CR LF, blank lines and trailing spaces" with scenarios {
+  with_tool(() => {
+    write_file("map.txt", "\u{feff}\r\n##  \r\n\r\n9#\r\n")
+    result = run_command("map.txt --width 1 --height 1 --palette lagoon --pipe-width 41")
+    expect result.exit_code == 0 and result.stderr.contains("1 tile, 2 paths,")
+    expect result.stdout == """
+      <svg xmlns="http://www.w3.org/2000/svg" width="24" height="24" viewBox="0 0 1000 1000">
+      <rect width="1000" height="1000" fill="#07262e"/>
+      <g fill="none" stroke-width="410" stroke-linejoin="round">
+      <path stroke="#f3ead3" d="M500,0 A500,500,0,0,1,0,500"/>
+      <path stroke="#19a7a0" d="M1000,500 A500,500,0,0,0,500,1000"/>
       </g>
       </svg>
 
@@ -230,5 +257,36 @@ test "mistakes are explained, and write nothing" with scenarios {
     }
 
     expect read_file("old.svg") == "old" and read_file("calm") == ".\n"
+  })
+}
+
+test "a mistake in the map is reported with its line, counting blank ones" with scenarios {
+  with_tool(() => {
+    expect run_leaving_files("- -o wall.png", input: "..\n\n.X\n")
+      == failure(1, "line 3, column 2: expected a digit, '.', '#' or 'x'")
+    expect run_leaving_files("-", input: "..#\n.#\n")
+      == failure(1, "line 2: this row is 2 wide, but the first is 3")
+  })
+}
+
+test "of several mistakes, only the first in a fixed order is reported" with scenarios {
+  with_tool(() => {
+    write_file("typo.png", "?\n")
+    write_file("busy.png", "#\n")
+
+    // Each line mends the mistake that the one above it reports.
+    for (arguments, words) in [
+      ("typo.png -o typo.png --clear 0,0,80,49 --width 20834 --seed x", "--seed"),
+      ("typo.png -o typo.png --clear 0,0,80,49 --width 20834", "is too large"),
+      ("typo.png -o typo.png --clear 0,0,80,49", "doesn't fit on the wall"),
+      ("typo.png -o typo.png --clear 0,0,80,48", "line 1, column 1"),
+      ("busy.png -o busy.png --clear 0,0,80,48", "names another format"),
+      ("busy -o busy --clear 0,0,80,48", "--out is the map"),
+      ("busy -o lost/wall.svg --clear 0,0,80,48", "no room is left"),
+      ("busy -o lost/wall.svg", "is too wide"),
+    ] {
+      message = run_leaving_files("{arguments} --pipe-width 50").stderr
+      expect message.contains(words) and message.count("\n") == 1
+    }
   })
 }

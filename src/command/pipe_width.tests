@@ -1,6 +1,6 @@
 // The pictures that --pipe-width gives, and the widths that it refuses.
 import server/scenarios { CommandResult, read_file, run_command }
-import ../main { calm_picture, failure, success, with_tool }
+import ../main { calm_picture, failure, run_leaving_files, success, with_tool }
 
 test "the finest pipes" with scenarios {
   svg = """
@@ -131,6 +131,8 @@ fn too_wide(pipe_width: Int, harm: Str, widest: Int) -> CommandResult {
 test "a width is refused if pipes would touch, and only then" with scenarios {
   with_tool(() => {
     expect run_command("--pipe-width 42") == too_wide(42, "pipes would touch", 41)
+    expect run_leaving_files("- --width 1 --height 1 --pipe-width 42", input: "#\n")
+      == too_wide(42, "pipes would touch", 41)
     expect run_command("busy --pipe-width 50 -o old.svg") == too_wide(50, "pipes would touch", 41)
     expect read_file("old.svg") == "old"
 
@@ -146,6 +148,8 @@ test "a width is refused if it would crowd a door" with scenarios {
     expect run_command("{door} --pipe-width 34") == too_wide(34, harm, 33)
     expect run_command("{door} --pipe-width 50 -o old.svg") == too_wide(50, harm, 33)
     expect read_file("old.svg") == "old"
+    expect run_leaving_files("--clear 10,24,12,24 --pipe-width 34 -o old.svg")
+      == too_wide(34, harm, 33)
     expect run_command("{door} --pipe-width 33").stdout.contains(`stroke-width="330"`)
   })
 }

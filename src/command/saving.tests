@@ -2,7 +2,9 @@
 import server/scenarios {
   CommandResult, check_all_or_nothing, read_file, run_command, start_command, write_file,
 }
-import ../main { calm_picture, failure, success, too_large, with_tool }
+import ../main {
+  all_files, calm_picture, failure, run_leaving_files, success, too_large, with_tool,
+}
 
 test "a seed gives the same picture again, printed or saved, and another seed doesn't"
     with scenarios {
@@ -93,17 +95,34 @@ test "another format is reported after the wall and the map, and before the pict
   })
 }
 
+test "if -o is given twice, only the last name is checked and saved" with scenarios {
+  with_tool(() => {
+    var expected = all_files()
+    result =
+      run_command("- --width 8 --height 8 -o wall.png -o wall.svg", input: "2323232323232323\n")
+    expect result.exit_code == 0 and result.stdout == ""
+    expect result.stderr.starts_with("winding-tiles: 4 tiles,")
+
+    expected["wall.svg"] = scenarios.read_file_bytes("wall.svg") else panic("it was saved")
+    expect all_files() == expected
+  })
+}
+
 test "the map isn't replaced by the picture" with scenarios {
   with_tool(() => {
-    expect run_command("calm -o ./calm") == failure(2, "--out is the map")
-    expect read_file("old.svg") == "old" and read_file("calm") == ".\n"
+    expect run_leaving_files("calm -o ./calm") == failure(2, "--out is the map")
+    write_file("map.txt", ".#\n")
+    expect run_leaving_files("map.txt -o ./map.txt") == failure(2, "--out is the map")
   })
 }
 
 test "a picture can't be saved in a folder that's missing" with scenarios {
   with_tool(() => {
-    expect run_command("calm -o lost/wall.svg").exit_code == 3
-    expect read_file("old.svg") == "old" and read_file("calm") == ".\n"
+    for arguments in ["calm", "--width 8 --height 8"] {
+      result = run_leaving_files("{arguments} -o lost/wall.svg")
+      expect result.exit_code == 3 and result.stdout == ""
+      expect result.stderr.starts_with("winding-tiles: the picture wasn't written: ")
+    }
   })
 }
 
