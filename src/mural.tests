@@ -1,4 +1,5 @@
 // These tests go from a map to the finished picture, and look for the rules in what's written.
+import random { Rng }
 import vectors { vec2 }
 import ./curve { Point }
 import ./layout { Square }
@@ -11,16 +12,71 @@ fn Job.design(self) -> Design {
   Design { width: @width, height: @height, min_loop: @min_loop, seed: @seed, palette: @palette }
 }
 
-// Half of the marks are calm, so that there's room for large tiles.
-fn Job.sketch(self) -> Sketch {
-  var rng = random.new(@seed), text = ""
-  columns = 1 + rng.below(4)
-  for _ in 0..1 + rng.below(4) {
-    for _ in 0..columns { text.add_int(rng.below(2) * rng.below(10)) }
-    text.add("\n")
+// Makes up a map of at most `longest_side` marks each way. Half of its digits are calm, so that
+// there's room for large tiles. With `has_xs`, about one mark in twelve is an `x`.
+fn random_rows(edit rng: Rng, longest_side: Int, has_xs: Bool) -> List<Text> {
+  width = 1 + rng.below(longest_side)
+  var rows = List<Text>.filled(1 + rng.below(longest_side), "")
+  for edit row in rows {
+    for _ in 0..width {
+      if has_xs and rng.below(12) == 0 {
+        row.add("x")
+      } else {
+        row.add_int(rng.below(2) * rng.below(10))
+      }
+    }
   }
 
-  sketch.parse(text) catch _ { panic("rows of digits are a map") }
+  rows
+}
+
+fn sketch_of(rows: [Text]) -> Sketch {
+  sketch.parse(rows.join("\n")) catch _ { panic("rows of marks are a map") }
+}
+
+// A rough map, with nothing kept clear.
+fn Job.sketch(self) -> Sketch {
+  var rng = random.new(@seed)
+  sketch_of(random_rows(edit rng, longest_side: 4, has_xs: false))
+}
+
+// A part of the wall, in the SVG's units.
+data Area { low: Point, high: Point }
+
+fn Area.distance_to(self, point: Point) -> F64 {
+  (point - vec2(point.x.clamp(@low.x, @high.x), point.y.clamp(@low.y, @high.y))).length()
+}
+
+fn areas_under_xs(rows: [Text], width: Int, height: Int) -> List<Area> {
+  mark = vec2(1000.0 * F64(width) / F64(rows[0].size), 1000.0 * F64(height) / F64(rows.size))
+  var areas = List<Area>()
+  for y, row in rows {
+    for x, letter in row.bytes {
+      low = vec2(mark.x * F64(x), mark.y * F64(y))
+      if letter == 'x' { areas.push(Area { low, high: low + mark }) }
+    }
+  }
+
+  areas
+}
+
+// `kept` has the rectangles, and the exact place of each `x`.
+data Facade { map: Sketch, design: Design, kept: List<Area> }
+
+// A finer map that may have `x`s, and up to three rectangles.
+fn Job.facade(self) -> Facade {
+  var rng = random.new(@seed)
+  rows = random_rows(edit rng, longest_side: 8, has_xs: true)
+  var clear = List<Rectangle>(), kept = areas_under_xs(rows, @width, @height)
+  for _ in 0..rng.below(4) {
+    (x, y) = (rng.below(@width), rng.below(@height))
+    (width, height) = (1 + rng.below(@width - x), 1 + rng.below(@height - y))
+    clear.push(Rectangle { x, y, width, height })
+    low = vec2(F64(x), F64(y)) * 1000.0
+    kept.push(Area { low, high: low + vec2(F64(width), F64(height)) * 1000.0 })
+  }
+
+  Facade { map: sketch_of(rows), design: Design { ..@design(), clear }, kept }
 }
 
 fn model_is_clear(map: Sketch, design: Design, x: Int, y: Int) -> Bool {
@@ -178,47 +234,6 @@ test "the tally counts the loops in the pictures before and after absorbing" (jo
   expect after.undersized.left < after.undersized.found or after.svg == before.svg
 }
 
-// A part of the wall, in the SVG's units.
-data Area { low: Point, high: Point }
-
-fn Area.distance_to(self, point: Point) -> F64 {
-  (point - vec2(point.x.clamp(@low.x, @high.x), point.y.clamp(@low.y, @high.y))).length()
-}
-
-// `kept` has the rectangles, and the exact place of each `x`.
-data Facade { map: Sketch, design: Design, kept: List<Area> }
-
-// Has up to three rectangles, and an `x` for about one mark in twelve.
-fn Job.facade(self) -> Facade {
-  var rng = random.new(@seed), text = "", clear = List<Rectangle>(), kept = List<Area>()
-  (columns, rows) = (1 + rng.below(8), 1 + rng.below(8))
-  mark = vec2(1000.0 * F64(@width) / F64(columns), 1000.0 * F64(@height) / F64(rows))
-  for row in 0..rows {
-    for column in 0..columns {
-      if rng.below(12) == 0 {
-        low = vec2(mark.x * F64(column), mark.y * F64(row))
-        kept.push(Area { low, high: low + mark })
-        text.add("x")
-      } else {
-        text.add_int(rng.below(2) * rng.below(10))
-      }
-    }
-
-    text.add("\n")
-  }
-
-  for _ in 0..rng.below(4) {
-    (x, y) = (rng.below(@width), rng.below(@height))
-    (width, height) = (1 + rng.below(@width - x), 1 + rng.below(@height - y))
-    clear.push(Rectangle { x, y, width, height })
-    low = vec2(F64(x), F64(y)) * 1000.0
-    kept.push(Area { low, high: low + vec2(F64(width), F64(height)) * 1000.0 })
-  }
-
-  map = sketch.parse(text) catch _ { panic("rows of marks are a map") }
-  Facade { map, design: Design { ..@design(), clear }, kept }
-}
-
 test "tiles cover just what's neither clear nor margin, and the counts are true" (job: Job) {
   Facade { map, design, .. } = job.facade()
   if model_tiles(map, design).is_empty() {
@@ -304,16 +319,12 @@ test "a wall whose bends all turn away from what's clear may have wider pipes" {
 
 test "on every wall of 3 by 3, a width is refused just if it would crowd what's clear" {
   x_bits = each(0..512)
-  var text = "", kept = List<Area>()
+  var rows = List<Text>.filled(3, "")
   for cell in 0..9 {
-    is_x = (x_bits >> cell) % 2 == 1
-    low = vec2(F64(cell % 3), F64(cell / 3)) * 1000.0
-    if is_x { kept.push(Area { low, high: low + vec2(1000.0, 1000.0) }) }
-    text.add(if is_x { "x" } else { "." })
-    if cell % 3 == 2 { text.add("\n") }
+    rows[cell / 3].add(if (x_bits >> cell) % 2 == 1 { "x" } else { "." })
   }
 
-  map = sketch.parse(text)
+  (map, kept) = (sketch_of(rows), areas_under_xs(rows, 3, 3))
   design = Design { width: 3, height: 3, min_loop: 0, seed: 1, palette: :night }
   usual = paint(map, design) catch NoRoom(_) { return }
   bold = Design { ..design, pipe_width: 34 }
