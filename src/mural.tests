@@ -4,7 +4,7 @@ import vectors { vec2 }
 import ./curve { Point }
 import ./layout { Square }
 import ./samples { Side }
-import ./strokes { Stroke, attribute, read_strokes }
+import ./strokes { Stroke, attribute, expect_no_loose_ends, read_strokes }
 
 data Job { width: Side, height: Side, min_loop: u8, seed: u16, palette: Palette }
 
@@ -171,7 +171,7 @@ test "the picture's tiles follow the map, and its neighbors differ in color" (jo
   expect_tiles_and_colors(job.sketch(), job.design())
 }
 
-test "that holds with one busy corner, and however many loops are absorbed" {
+test "tiles follow a map with one busy corner, and neighbors differ in color, at any --min-loop" {
   map = sketch.parse(each("#..\n...", "..#\n...", "...\n#..", "...\n..#"))
   min_loop = each(0, 16, Int.max_value())
   expect_tiles_and_colors(map, Design { width: 35, height: 17, min_loop, seed: 1, palette: :night })
@@ -192,7 +192,7 @@ test "the picture has the wall's shape, and the wall's color fills it" (job: Job
   expect_background(job.sketch(), job.design())
 }
 
-test "that holds for a wide wall and a tall one, in every palette" {
+test "a wide picture and a tall one have the wall's shape and color, in every palette" {
   (width, height) = each((2, 1), (1, 2), (80, 48))
   design = Design { width, height, min_loop: 16, seed: 1, palette: each(Palette.all) }
   expect_background(sketch.parse("."), design)
@@ -270,16 +270,7 @@ test "no paint comes within a third of a cell of what's kept clear, and no pipe 
   Facade { map, design, kept } = job.facade()
   picture = paint(map, design) catch NoRoom(_) { return }
   expect keeps_off(picture.svg, kept) and keeps_off(paint_boldest(map, design).svg, kept)
-
-  (right, bottom) = (1000.0 * F64(job.width), 1000.0 * F64(job.height))
-  for stroke in read_strokes(picture.svg) {
-    ends = [stroke.points[0], stroke.points[stroke.points.size - 1]]
-    if stroke.is_closed {
-      expect ends[0] == ends[1]
-    } else {
-      expect ends.all(end => end.x == 0.0 or end.y == 0.0 or end.x == right or end.y == bottom)
-    }
-  }
+  expect_no_loose_ends(read_strokes(picture.svg), job.width, job.height)
 }
 
 fn widened(svg: Str, pipe_width: Int) -> Text {

@@ -82,3 +82,16 @@ pub fn Stroke.length(self) -> F64 {
   for i in 1..@points.size { length += (@points[i] - @points[i - 1]).length() }
   length / 1000.0
 }
+
+// Each stroke closes, or has both ends on the border of a wall of this many cells.
+pub fn expect_no_loose_ends(strokes: [Stroke], width: Int, height: Int) {
+  (right, bottom) = (1000.0 * F64(width), 1000.0 * F64(height))
+  for stroke in strokes {
+    ends = [stroke.points[0], stroke.points[stroke.points.size - 1]]
+    if stroke.is_closed {
+      expect ends[0] == ends[1]
+    } else {
+      expect ends.all(end => end.x == 0.0 or end.y == 0.0 or end.x == right or end.y == bottom)
+    }
+  }
+}

@@ -5,7 +5,7 @@ import ./brush { TooWide }
 import ./clearing { Clearing }
 import ./pattern { Catalog }
 import ./samples { Pipe, Sample }
-import ./strokes { Stroke, attribute, read_strokes, spacing }
+import ./strokes { Stroke, attribute, expect_no_loose_ends, read_strokes, spacing }
 import ./wiring { TileSize }
 import ./absorb
 import ./sketch
@@ -100,15 +100,7 @@ fn expect_sound_picture(wall: Wall) {
   expect_no_touching(strokes, attribute(svg, "stroke-width").to_float() else panic("no width"))
 
   // A stroke only ends at the border, so no path is split between two colors.
-  (right, bottom) = (1000.0 * F64(wall.layout.width), 1000.0 * F64(wall.layout.height))
-  for stroke in strokes {
-    ends = [stroke.points[0], stroke.points[stroke.points.size - 1]]
-    if stroke.is_closed {
-      expect ends[0] == ends[1]
-    } else {
-      expect ends.all(end => end.x == 0.0 or end.y == 0.0 or end.x == right or end.y == bottom)
-    }
-  }
+  expect_no_loose_ends(strokes, wall.layout.width, wall.layout.height)
 
   // Every opening on the border is used, and no path is left out.
   expect 2 * strokes.count(stroke => not stroke.is_closed) == ends_on_border(wall)
@@ -154,7 +146,10 @@ test "drawn pipes never touch, and only end at the border" (sample: Sample) {
   expect_sound_picture(sample.wall(edit catalog))
 }
 
-test "that still holds after tiles are turned and rewired" (sample: Sample, min_loop: u8) {
+test "after turns and rewirings, drawn pipes never touch, and only end at the border" (
+  sample: Sample,
+  min_loop: u8,
+) {
   var catalog = Catalog.new(), rng = random.new(sample.seed)
   var wall = sample.wall(edit catalog)
   _ = absorb.absorb(edit wall, min_loop, edit catalog, edit rng)
@@ -190,7 +185,7 @@ test "the widest pipes that are allowed don't touch, and any wider would" (sampl
 }
 
 // The smallest tiles would set the same limit every time, so these walls have tiles of one size.
-test "that holds however a few tiles are wired, with bends around those that are left out" (
+test "the widest pipes just fit a few tiles of any wiring, with bends around those left out" (
   size: TileSize,
   is_tiled: [Bool; 4],
   seed: u16,
