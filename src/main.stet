@@ -7,6 +7,7 @@ import ./change { MinLoop }
 import ./clearing { Rectangle }
 import ./layout { WallSize }
 import ./mural { Design, Mural }
+import ./refusal { Refusal, Status }
 import ./sketch { Sketch }
 import ./svg { Palette }
 
@@ -59,49 +60,16 @@ Options is cli.Cli {
   pipe_width as "--pipe-width N"
 }
 
-fn read_sketch(map: cli.FileOrDash?) -> Sketch {
-  source = map else return sketch.parse(default_map)
-  sketch.parse(io.reader_or_stdin(source.path()).read_all().utf8_lossy())
-}
-
-// It goes by the name as it was typed, wherever a link may lead.
-fn names_other_format(out: cli.File) -> Bool {
-  name = out.text().lower_ascii()
-  other_formats.any(ending => name.ends_with(ending))
-}
-
-fn would_overwrite_map(options: Options) -> Bool {
-  map = options.map else return false
-  out = options.out else return false
-  if map.path() is some(path) { return io.is_same_file(path, out.path()) }
-
-  // A terminal can be both read and written, so only a file that's redirected to the input counts.
-  input = io.stat("/dev/stdin") else return false
-  input.kind == :file and io.is_same_file("/dev/stdin", out.path())
-}
-
-fn summary(mural: Mural) -> Text {
-  tally = mural.undersized
-  parts = [
-    mural.tiles.with_noun("tile", "tiles"),
-    mural.paths.with_noun("path", "paths"),
-    tally.found.with_noun("undersized loop", "undersized loops"),
-  ]
-
-  turns = tally.turns.with_noun("turn", "turns")
-  rewirings = tally.rewirings.with_noun("rewiring", "rewirings")
-  line = "{parts.join(", ")} found, {tally.left.with_commas()} left after {turns} and {rewirings}"
-  if mural.clear_cells == 0 { return line }
-  "{line}; {mural.clear_cells.with_noun("cell", "cells")} kept clear"
-}
-
-fn too_wide_message(pipe_width: PipeWidth, refusal: TooWide) -> Text {
-  problem = "--pipe-width {pipe_width} is too wide for this picture"
-  "{problem}, since {refusal.harm.description}; it may be 5 to {refusal.widest}"
-}
-
-fn report(exit_code: u8, message: Str) -> u8 {
-  io.report(exit_code, "winding-tiles: {system.unquoted_line(message)}")
+fn Options.design(self) -> Design {
+  Design {
+    width: @width,
+    height: @height,
+    min_loop: @min_loop,
+    seed: @seed,
+    palette: @palette,
+    clear: @clear,
+    pipe_width: @pipe_width.hundredths,
+  }
 }
 
 fn main() -> u8 {
@@ -155,54 +123,103 @@ fn run(options: Options) -> u8 {
     result == 2 and io.save_or_print never called
   }
 
+  picture = draw(options) catch e { return report(e.status(), e.message()) }
+  report(:done, summary(picture))
+}
+
+// Each step may fail with a Refusal. Only the first is reported, so their order is a rule.
+fn draw(options: Options) -> Mural {
+  check_wall_size(options)
+  check_rectangles(options)
+  map = load_map(options)
+  check_out_ending(options)
+  check_out_is_not_map(options)
+  picture = make_picture(map, options.design())
+  write_picture(picture, options)
+  picture
+}
+
+fn check_wall_size(options: Options) {
   if options.width * options.height > max_cells {
-    wall = "a wall of {options.width.with_commas()} by {options.height.with_commas()} cells"
-    return report(2, "{wall} is too large; it may have {max_cells.with_commas()} in all")
+    fail Refusal.too_large(options.width, options.height, max_cells)
   }
+}
 
+fn check_rectangles(options: Options) {
   for rectangle in options.clear {
-    if not rectangle.fits(options.width, options.height) {
-      return report(2, "--clear {rectangle} doesn't fit on the wall")
+    if not rectangle.fits(options.width, options.height) { fail Refusal.sticks_out(rectangle) }
+  }
+}
+
+fn load_map(options: Options) -> Sketch {
+  read_sketch(options.map) catch e {
+    match e {
+      sketch.Problem(problem) => fail Refusal.mistake_in_map(problem)
+      io.Error(error) => fail Refusal.unreadable_map(error)
     }
   }
+}
 
-  map = read_sketch(options.map) catch e {
-    return match e {
-      sketch.Problem(problem) => report(1, "{problem}")
-      io.Error(error) => report(2, "{error}")
+fn read_sketch(map: cli.FileOrDash?) -> Sketch {
+  source = map else return sketch.parse(default_map)
+  sketch.parse(io.reader_or_stdin(source.path()).read_all().utf8_lossy())
+}
+
+fn check_out_ending(options: Options) {
+  if options.out is some(out) and names_other_format(out) { fail Refusal.other_format(out.text()) }
+}
+
+// It goes by the name as it was typed, wherever a link may lead.
+fn names_other_format(out: cli.File) -> Bool {
+  name = out.text().lower_ascii()
+  other_formats.any(ending => name.ends_with(ending))
+}
+
+fn check_out_is_not_map(options: Options) {
+  is_map = would_overwrite_map(options) catch e { fail Refusal.cannot_check_out(e) }
+  if is_map { fail Refusal.out_is_map }
+}
+
+fn would_overwrite_map(options: Options) -> Bool {
+  map = options.map else return false
+  out = options.out else return false
+  if map.path() is some(path) { return io.is_same_file(path, out.path()) }
+
+  // A terminal can be both read and written, so only a file that's redirected to the input counts.
+  input = io.stat("/dev/stdin") else return false
+  input.kind == :file and io.is_same_file("/dev/stdin", out.path())
+}
+
+fn make_picture(map: Sketch, design: Design) -> Mural {
+  mural.paint(map, design) catch e {
+    match e {
+      mural.NoRoom(_) => fail Refusal.no_room
+      TooWide(reason) => fail Refusal.too_wide(design.pipe_width, reason)
     }
   }
+}
 
-  if options.out is some(out) and names_other_format(out) {
-    return report(
-      2,
-      "--out {out.text()} names another format, but the picture can only be saved as SVG",
-    )
-  }
-
-  is_overwriting = would_overwrite_map(options) catch e { return report(3, "{e}") }
-  if is_overwriting { return report(2, "--out is the map") }
-
-  design = Design {
-    width: options.width,
-    height: options.height,
-    min_loop: options.min_loop,
-    seed: options.seed,
-    palette: options.palette,
-    clear: options.clear,
-    pipe_width: options.pipe_width.hundredths,
-  }
-
-  picture = mural.paint(map, design) catch e {
-    return match e {
-      mural.NoRoom(_) => report(2, "no room is left for a tile")
-      TooWide(refusal) => report(2, too_wide_message(design.pipe_width, refusal))
-    }
-  }
-
+fn write_picture(picture: Mural, options: Options) {
   io.save_or_print(options.out?.path(), add => add(picture.svg)) catch e {
-    return report(3, "the picture wasn't written: {e}")
+    fail Refusal.cannot_write(e)
   }
+}
 
-  report(0, summary(picture))
+fn summary(mural: Mural) -> Text {
+  tally = mural.undersized
+  parts = [
+    mural.tiles.with_noun("tile", "tiles"),
+    mural.paths.with_noun("path", "paths"),
+    tally.found.with_noun("undersized loop", "undersized loops"),
+  ]
+
+  turns = tally.turns.with_noun("turn", "turns")
+  rewirings = tally.rewirings.with_noun("rewiring", "rewirings")
+  line = "{parts.join(", ")} found, {tally.left.with_commas()} left after {turns} and {rewirings}"
+  if mural.clear_cells == 0 { return line }
+  "{line}; {mural.clear_cells.with_noun("cell", "cells")} kept clear"
+}
+
+fn report(status: Status, message: Str) -> u8 {
+  io.report(status.code, "winding-tiles: {system.unquoted_line(message)}")
 }
