@@ -3,7 +3,7 @@ import random { Rng }
 import ./change { MinLoop }
 import ./loops { tracing_counts, undersized_count }
 import ./paths { Path }
-import ./pattern { Catalog, Pattern, units_per_cell }
+import ./pattern { Catalog, Pattern }
 import ./shortcuts { Shortcuts }
 import ./wall { Wall }
 
@@ -30,7 +30,7 @@ pub fn absorb(edit wall: Wall, min_loop: MinLoop, edit catalog: Catalog, edit rn
     call => call.result is some(some(accepted)) and accepted.kind == :turn
   )
 
-  var shortcuts = Shortcuts.new(shortcut_threshold(min_loop))
+  var shortcuts = Shortcuts.for_walks_up_to(min_loop)
   var loops = undersized_loops(wall, min_loop)
   var tally = Tally { found: loops.size, left: loops.size }
   loop {
@@ -66,12 +66,6 @@ pub fn absorb(edit wall: Wall, min_loop: MinLoop, edit catalog: Catalog, edit rn
       panic("the changes didn't absorb the loops that they counted")
     }
   }
-}
-
-// Remembering a walk costs several times as much as taking it. By measurement, that only pays if
-// walks may go on for thousands of cells, and then only for those that have gone some way.
-fn shortcut_threshold(min_loop: MinLoop) -> Int {
-  if min_loop > 2000 { 100 * units_per_cell } else { Int.max_value() }
 }
 
 fn undersized_loops(wall: Wall, min_loop: MinLoop) -> List<Path> {

@@ -8,7 +8,7 @@ import ./loops {
 }
 import ./pattern { Catalog, Pattern, units_per_cell }
 import ./seams { Opening, bend_length, exists, partner_of, partners_are_mutual }
-import ./shortcuts { Shortcuts, extends_walk, one_pipe, shortcuts_are_kept }
+import ./shortcuts { Shortcuts, extends_walk, shortcuts_are_kept }
 import ./wall { Wall, pipes_have_two_ends }
 
 // A loop is undersized if it's shorter than this many cells.
@@ -70,12 +70,7 @@ fn detour_from(wall: Wall, exit: Opening, min_loop: MinLoop, edit shortcuts: Sho
     invariant reached(wall, first, steps.count) == entry
       and bend_length(wall.layout, exit) + distance(wall, first, steps.count) == length
 
-    taken = if length < shortcuts.threshold {
-      one_pipe(wall, entry)
-    } else {
-      shortcuts.leap(wall, entry, exit.tile)
-    }
-
+    taken = shortcuts.advance(wall, entry, exit.tile, length)
     proof extends_walk(wall, exit.tile, first, steps.count, entry, taken)
     length += taken.step.length
     spec steps = Steps { count: steps.count + taken.pipes.size }

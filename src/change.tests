@@ -90,7 +90,7 @@ test "shortcuts change no proposal, wherever they begin" (
   min_loop: u16,
 ) {
   var catalog = Catalog.new(), shortcuts = Shortcuts.new(threshold)
-  var unused = Shortcuts.new(Int.max_value())
+  var unused = Shortcuts.new(none)
   var wall = sample.framed_wall(edit catalog)
   for tile in 0..wall.patterns.size {
     plain = propose(wall, tile, min_loop, edit catalog, edit unused)

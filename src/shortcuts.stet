@@ -8,6 +8,7 @@
 part proofs/shortcuts
 
 import ./loops { are_same_outside, avoids, distance, reached, walk_is_kept, walks_add }
+import ./pattern { units_per_cell }
 import ./seams { Opening, exists }
 import ./wall { Step, Wall }
 
@@ -16,8 +17,9 @@ import ./wall { Step, Wall }
 pub data Shortcut { step: Step, pipes: ProofOnly<List<Opening>> }
 
 pub type Shortcuts {
-  // A walk isn't worth remembering until it's this long, in the units of pattern.stet.
-  pub readonly threshold: Int,
+  // A walk starts to leap once it's this long, in the units of pattern.stet. With none, it never
+  // does.
+  threshold: Int?,
   by_start: Map<Opening, Shortcut>,
   // For each pipe that's been taken in, the start of the shortcut that took it.
   owners: Map<Opening, Opening>,
@@ -47,8 +49,14 @@ pub spec fn Shortcut.keeps_out_of(self, tile: Int) -> Bool {
   every pipe in @pipes { pipe.tile != tile }
 }
 
-pub fn Shortcuts.new(threshold: Int) -> Shortcuts {
+pub fn Shortcuts.new(threshold: Int?) -> Shortcuts {
   Shortcuts { threshold, by_start: Map(), owners: Map() }
+}
+
+// Remembering a walk costs several times as much as taking it. By measurement, that only pays if
+// walks may go on for thousands of cells, and then only for those that have gone some way.
+pub fn Shortcuts.for_walks_up_to(cells: Int) -> Shortcuts {
+  Shortcuts.new(if cells > 2000 { 100 * units_per_cell } else { none })
 }
 
 // Forgets every shortcut that goes through the tile. The rest stay true if the tile changes.
@@ -67,8 +75,27 @@ pub fn Shortcuts.cut_at(edit self, wall: Wall, tile: Int) {
   }
 }
 
+// Continues a walk that's `walked` long, by one pipe or, once that pays, by a leap.
+pub fn Shortcuts.advance(
+  edit self,
+  wall: Wall,
+  entry: Opening,
+  tile: Int,
+  walked: Int,
+) -> Shortcut {
+  proved require @are_true_of(wall) and @keep_out_of(tile) and entry.tile != tile
+  claim @are_true_of(wall) and @keep_out_of(tile)
+  claim result.is_true_of(wall, entry) and result.keeps_out_of(tile)
+
+  if @threshold is some(threshold) and walked >= threshold {
+    @leap(wall, entry, tile)
+  } else {
+    one_pipe(wall, entry)
+  }
+}
+
 // Follows the pipe at `entry`, and any number after it, but none in `tile`, which has been cut at.
-pub fn Shortcuts.leap(edit self, wall: Wall, entry: Opening, tile: Int) -> Shortcut {
+fn Shortcuts.leap(edit self, wall: Wall, entry: Opening, tile: Int) -> Shortcut {
   proved require @are_true_of(wall) and @keep_out_of(tile) and entry.tile != tile
   claim @are_true_of(wall) and @keep_out_of(tile)
   claim result.is_true_of(wall, entry) and result.keeps_out_of(tile)
@@ -95,7 +122,7 @@ pub fn Shortcuts.leap(edit self, wall: Wall, entry: Opening, tile: Int) -> Short
 }
 
 // The shortcut that's just the pipe at `entry`.
-pub fn one_pipe(wall: Wall, entry: Opening) -> Shortcut {
+fn one_pipe(wall: Wall, entry: Opening) -> Shortcut {
   claim result.is_true_of(wall, entry) and result.pipes == [entry]
 
   Shortcut { step: wall.step(entry), pipes: proof_only([entry]) }
