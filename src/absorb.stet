@@ -1,9 +1,13 @@
 // Changes one tile after another, until no single change would remove another undersized loop.
+//
+// Two savings keep that quick on a design that's closed in, and neither changes the result.
+// hopeless.stet passes over tiles where nothing can help, and shortcuts.stet follows long paths.
 import random { Rng }
 import ./change { MinLoop }
+import ./hopeless { is_hopeless, passes_by_tile }
 import ./loops { tracing_counts, undersized_count }
 import ./paths { Path }
-import ./pattern { Catalog, Pattern }
+import ./pattern { Catalog }
 import ./shortcuts { Shortcuts }
 import ./wall { Wall }
 
@@ -77,37 +81,8 @@ fn undersized_loops(wall: Wall, min_loop: MinLoop) -> List<Path> {
   loops
 }
 
-// How many of each tile's pipes are on the path.
-fn passes_by_tile(path: Path) -> Map<Int, Int> {
-  var passes = Map<Int, Int>()
-  for entry in path.entries { passes.increment(entry.tile) }
-  passes
-}
-
 // Small tiles come first, so that the wide arcs of large ones are disturbed as little as possible.
 fn tiles_to_try(wall: Wall, take tiles: List<Int>, edit rng: Rng) -> List<Int> {
   rng.shuffle(edit tiles)
   tiles.sorted_by(tile => wall.layout.squares[tile].size)
-}
-
-// Says, without following any path, that no change to a tile can help, given that `passes` of its
-// pipes are on an undersized loop of this length. That's so for nearly every tile of a design
-// that's closed in, once it's down to its last few loops.
-fn is_hopeless(
-  current: Pattern,
-  passes: Int,
-  length: Int,
-  min_loop: MinLoop,
-  edit catalog: Catalog,
-) -> Bool {
-  // If no other path is in the tile, a change only helps if each loop that it leaves is long
-  // enough.
-  if passes < 2 * current.wiring.size { return false }
-  outside = length - current.length()
-
-  // Pipes don't cross, so a rewiring always cuts the loop in two. A turn may keep it whole, and its
-  // pipes are shaped afresh, so it's measured.
-  change.is_short((outside + pattern.max_length(current.wiring.size)) / 2, min_loop)
-    and catalog.turns(current.wiring)
-      .all(turned => change.is_short(outside + turned.length(), min_loop))
 }

@@ -24,6 +24,9 @@ pub type Pattern {
   claim all_keep_min_gap(@curves, @wiring.partners)
   claim has_all_neighbors(@neighbors, @wiring, @curves)
 
+// Each pipe joins two openings.
+pub fn Pattern.pipe_count(self) -> Int { @wiring.partners.size / 2 }
+
 // The length of all its pipes together.
 pub fn Pattern.length(self) -> Int { @lengths.sum() / 2 }
 
