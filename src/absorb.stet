@@ -3,7 +3,7 @@
 // Two savings keep that quick on a design that's closed in, and neither changes the result.
 // hopeless.stet passes over tiles where nothing can help, and shortcuts.stet follows long paths.
 import random { Rng }
-import ./change { MinLoop }
+import ./change { Change, MinLoop }
 import ./hopeless { is_hopeless, passes_by_tile }
 import ./loops { tracing_counts, undersized_count }
 import ./paths { Path }
@@ -13,6 +13,14 @@ import ./wall { Wall }
 
 // `found` and `left` count the undersized loops before and after.
 pub data Tally { found: Int, left: Int, turns: Int = 0, rewirings: Int = 0 }
+
+fn Tally.record(edit self, accepted: Change) {
+  @left -= accepted.absorbed
+  match accepted.kind {
+    :turn => @turns += 1
+    :rewiring => @rewirings += 1
+  }
+}
 
 pub fn absorb(edit wall: Wall, min_loop: MinLoop, edit catalog: Catalog, edit rng: Rng) -> Tally {
   // A tile is only changed if that leaves fewer undersized loops on the whole wall.
@@ -38,38 +46,70 @@ pub fn absorb(edit wall: Wall, min_loop: MinLoop, edit catalog: Catalog, edit rn
   var loops = undersized_loops(wall, min_loop)
   var tally = Tally { found: loops.size, left: loops.size }
   loop {
-    var changed = Set<Int>()
     rng.shuffle(edit loops)
-    for path in loops {
-      // If one of its tiles has changed, this loop may be gone. If it isn't, the next round has it.
-      if path.entries.any(entry => changed.has(entry.tile)) { continue }
-
-      passes = passes_by_tile(path)
-      for tile in tiles_to_try(wall, passes.keys(), edit rng) {
-        if is_hopeless(wall.patterns[tile], passes[tile], path.length, min_loop, edit catalog) {
-          continue
-        }
-
-        accepted = change.propose(wall, tile, min_loop, edit catalog, edit shortcuts) else continue
-        wall.replace(tile, accepted.pattern)
-        _ = changed.add(tile)
-        tally.left -= accepted.absorbed
-        match accepted.kind {
-          :turn => tally.turns += 1
-          :rewiring => tally.rewirings += 1
-        }
-
-        break
-      }
-    }
-
-    if changed.is_empty() { return tally }
+    has_changed =
+      run_round(edit wall, loops, min_loop, edit tally, edit catalog, edit shortcuts, edit rng)
+    if not has_changed { return tally }
 
     loops = undersized_loops(wall, min_loop)
     if loops.size != tally.left {
       panic("the changes didn't absorb the loops that they counted")
     }
   }
+}
+
+// Makes at most one change for each of the loops. Returns whether it made any.
+fn run_round(
+  edit wall: Wall,
+  loops: [Path],
+  min_loop: MinLoop,
+  edit tally: Tally,
+  edit catalog: Catalog,
+  edit shortcuts: Shortcuts,
+  edit rng: Rng,
+) -> Bool {
+  proved require shortcuts.are_true_of(wall)
+
+  var changed = Set<Int>()
+  for path in loops {
+    // If one of its tiles has changed, this loop may be gone. If it isn't, the next round has it.
+    if path.entries.any(entry => changed.has(entry.tile)) { continue }
+
+    (tile, accepted) =
+      find_change(wall, path, min_loop, edit catalog, edit shortcuts, edit rng) else continue
+    wall.replace(tile, accepted.pattern)
+    tally.record(accepted)
+    _ = changed.add(tile)
+  }
+
+  not changed.is_empty()
+}
+
+// Returns the first of the loop's tiles at which a change would help, and that change.
+fn find_change(
+  wall: Wall,
+  path: Path,
+  min_loop: MinLoop,
+  edit catalog: Catalog,
+  edit shortcuts: Shortcuts,
+  edit rng: Rng,
+) -> (Int, Change)? {
+  proved require shortcuts.are_true_of(wall)
+
+  passes = passes_by_tile(path)
+  for tile in tiles_to_try(wall, passes.keys(), edit rng) {
+    invariant shortcuts.are_true_of(wall)
+
+    if is_hopeless(wall.patterns[tile], passes[tile], path.length, min_loop, edit catalog) {
+      continue
+    }
+
+    if change.propose(wall, tile, min_loop, edit catalog, edit shortcuts) is some(accepted) {
+      return (tile, accepted)
+    }
+  }
+
+  none
 }
 
 fn undersized_loops(wall: Wall, min_loop: MinLoop) -> List<Path> {
