@@ -1,9 +1,10 @@
 // Writes the picture. Only numbers and this file's own constants go in, so nothing needs escaping.
 import ./bends { Bend }
 import ./brush { PipeWidth }
-import ./coloring { ColorCount, are_neighbors }
+import ./coloring { ColorCount }
 import ./curve { Point }
 import ./layout { Square }
+import ./neighbors { are_neighbors }
 import ./paths { Path, is_tracing }
 import ./pattern { to_units, units_per_cell }
 import ./rim { Spot }
