@@ -55,6 +55,7 @@ pub spec fn are_mutual(neighbors: [Set<Int>]) -> Bool {
   }
 }
 
+// Returns the neighbors of each path. A path is known by its position in `paths`.
 pub fn find_neighbors(wall: Wall, paths: [Path]) -> List<Set<Int>> {
   proved require is_tracing(wall, paths)
   claim result.size == paths.size and are_mutual(result)
@@ -66,81 +67,69 @@ pub fn find_neighbors(wall: Wall, paths: [Path]) -> List<Set<Int>> {
 
   rims = paths_on_rims(wall, paths)
   var neighbors = List.filled(paths.size, Set<Int>())
-  for tile, rim in rims {
-    invariant neighbors.size == paths.size and are_mutual(neighbors)
-    invariant are_tiles_noted(neighbors, wall, rims, tile)
-
-    pairs = wall.patterns[tile].neighbors
-    for done, (a, b) in pairs {
-      invariant neighbors.size == paths.size and are_mutual(neighbors)
-      invariant are_tiles_noted(neighbors, wall, rims, tile)
-      invariant are_noted(neighbors, rim, pairs, done)
-
-      add_pair(edit neighbors, rim[a], rim[b])
-    }
-  }
-
-  spec in_tiles = neighbors
-  add_groups(edit neighbors, paths_in_margin(wall, rims))
-  prove keeps_all(neighbors, in_tiles)
-
+  pair_in_tiles(edit neighbors, wall, rims)
+  pair_in_margin(edit neighbors, wall, rims)
   neighbors
 }
 
-// Makes neighbors of all the paths that share a cell.
-fn add_groups(edit neighbors: List<Set<Int>>, passing: Map<(Int, Int), List<Int>>) {
-  proved require are_mutual(neighbors)
-  claim are_mutual(neighbors) and keeps_all(neighbors, old neighbors)
-  claim every _, group in passing { are_all_noted(neighbors, group) }
+// Pairs the paths whose pipes are beside each other in a tile.
+fn pair_in_tiles(edit neighbors: List<Set<Int>>, wall: Wall, rims: [List<Int>]) {
+  claim only_adds_pairs(old neighbors, neighbors)
+  claim are_tiles_done(neighbors, wall, rims, rims.size, 0)
 
-  for _, group in passing { add_group(edit neighbors, group) }
-}
+  for tile, rim in rims {
+    for done, (a, b) in wall.patterns[tile].neighbors {
+      invariant only_adds_pairs(old neighbors, neighbors)
+      invariant are_tiles_done(neighbors, wall, rims, tile, done)
 
-fn add_group(edit neighbors: List<Set<Int>>, group: [Int]) {
-  proved require are_mutual(neighbors)
-  claim are_mutual(neighbors) and keeps_all(neighbors, old neighbors)
-  claim are_all_noted(neighbors, group)
-
-  for done, path in group {
-    invariant are_mutual(neighbors) and keeps_all(neighbors, old neighbors)
-    invariant every i in 0..done { is_beside_all(neighbors, group[i], group) }
-
-    for other in group { add_pair(edit neighbors, path, other) }
+      pair(edit neighbors, rim[a], rim[b])
+    }
   }
 }
 
-fn add_pair(edit neighbors: List<Set<Int>>, path: Int, other: Int) {
+// The paths that have been seen to bend through each cell.
+type Visitors = Map<(Int, Int), List<Int>>
+
+// Pairs the paths that bend through the same cell.
+fn pair_in_margin(edit neighbors: List<Set<Int>>, wall: Wall, rims: [List<Int>]) {
+  claim only_adds_pairs(old neighbors, neighbors)
+  claim is_margin_done(neighbors, wall, rims)
+
+  var visitors: Visitors = Map()
+  for tile, rim in rims {
+    for number, path in rim {
+      invariant only_adds_pairs(old neighbors, neighbors)
+        and are_visitors_paired(neighbors, visitors)
+      invariant are_bends_listed(visitors, wall, rims, tile, number)
+
+      bend = seams.bend_from(wall.layout, Opening { tile, number })
+      visit(edit neighbors, edit visitors, bend.cells(), path)
+    }
+  }
+}
+
+// Pairs a path with the earlier visitors to each of the cells, and adds it to them.
+fn visit(edit neighbors: List<Set<Int>>, edit visitors: Visitors, cells: [(Int, Int)], path: Int) {
+  proved require are_visitors_paired(neighbors, visitors)
+  claim only_adds_pairs(old neighbors, neighbors) and are_visitors_paired(neighbors, visitors)
+  claim adds_visitor(old visitors, visitors, cells, path)
+
+  for done, cell in cells {
+    invariant only_adds_pairs(old neighbors, neighbors) and are_visitors_paired(neighbors, visitors)
+    invariant adds_visitor(old visitors, visitors, cells[..done], path)
+
+    edit earlier = visitors.get_or_insert(cell, [])
+    for other in earlier { pair(edit neighbors, path, other) }
+    earlier.push(path)
+  }
+}
+
+fn pair(edit neighbors: List<Set<Int>>, path: Int, other: Int) {
+  claim only_adds_pairs(old neighbors, neighbors) and are_paired(neighbors, path, other)
+
   if other == path { return }
   _ = neighbors[path].add(other)
   _ = neighbors[other].add(path)
-}
-
-// Returns the paths that bend through each cell of the margin.
-fn paths_in_margin(wall: Wall, rims: [List<Int>]) -> Map<(Int, Int), List<Int>> {
-  claim are_bends_listed(result, wall, rims, rims.size, 0)
-
-  var passing = Map<(Int, Int), List<Int>>()
-  for tile, rim in rims {
-    for number, path in rim {
-      invariant are_bends_listed(passing, wall, rims, tile, number)
-
-      list_in(edit passing, seams.bend_from(wall.layout, Opening { tile, number }).cells(), path)
-    }
-  }
-
-  passing
-}
-
-fn list_in(edit passing: Map<(Int, Int), List<Int>>, cells: [(Int, Int)], path: Int) {
-  claim every cell: (Int, Int) {
-    every other: Int {
-      if is_listed(old passing, cell, other) or other == path and cells.has(cell) {
-        is_listed(passing, cell, other)
-      }
-    }
-  }
-
-  for cell in cells { passing.get_or_insert(cell, []).push(path) }
 }
 
 // Returns which path is at each opening of each tile.
