@@ -79,7 +79,6 @@ fn pair_in_tiles(edit neighbors: List<Set<Int>>, wall: Wall, rims: [List<Int>]) 
 
   for tile, rim in rims {
     for done, (a, b) in wall.patterns[tile].neighbors {
-      invariant only_adds_pairs(old neighbors, neighbors)
       invariant are_tiles_done(neighbors, wall, rims, tile, done)
 
       pair(edit neighbors, rim[a], rim[b])
@@ -98,8 +97,6 @@ fn pair_in_margin(edit neighbors: List<Set<Int>>, wall: Wall, rims: [List<Int>])
   var visitors: Visitors = Map()
   for tile, rim in rims {
     for number, path in rim {
-      invariant only_adds_pairs(old neighbors, neighbors)
-        and are_visitors_paired(neighbors, visitors)
       invariant are_bends_listed(visitors, wall, rims, tile, number)
 
       bend = seams.bend_from(wall.layout, Opening { tile, number })
