@@ -22,6 +22,11 @@ fn Tally.record(edit self, accepted: Change) {
   }
 }
 
+// How many turns have been proposed during the call that a claim is about.
+spec fn turns_proposed() -> Int {
+  change.propose.calls.count(call => call.result is some(some(accepted)) and accepted.kind == :turn)
+}
+
 pub fn absorb(edit wall: Wall, min_loop: MinLoop, edit catalog: Catalog, edit rng: Rng) -> Tally {
   // A tile is only changed if that leaves fewer undersized loops on the whole wall.
   claim before Wall.replace(current, tile, pattern) {
@@ -38,9 +43,7 @@ pub fn absorb(edit wall: Wall, min_loop: MinLoop, edit catalog: Catalog, edit rn
 
   // Each change is counted once, as the kind that it was proposed as.
   claim result.turns + result.rewirings == Wall.replace.calls.size
-  claim result.turns == change.propose.calls.count(
-    call => call.result is some(some(accepted)) and accepted.kind == :turn
-  )
+  claim result.turns == turns_proposed()
 
   var shortcuts = Shortcuts.for_walks_up_to(min_loop)
   var loops = undersized_loops(wall, min_loop)
@@ -72,6 +75,9 @@ fn run_round(
 
   var changed = Set<Int>()
   for path in loops {
+    // Each turn that's proposed is made and counted before the next loop is tried.
+    invariant tally.turns == (old tally).turns + turns_proposed()
+
     // If one of its tiles has changed, this loop may be gone. If it isn't, the next round has it.
     if path.entries.any(entry => changed.has(entry.tile)) { continue }
 
@@ -95,6 +101,7 @@ fn find_change(
   edit rng: Rng,
 ) -> (Int, Change)? {
   proved require shortcuts.are_true_of(wall)
+  claim turns_proposed() == Int(result is some((_, accepted)) and accepted.kind == :turn)
 
   passes = passes_by_tile(path)
   for tile in tiles_to_try(wall, passes.keys(), edit rng) {
