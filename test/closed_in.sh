@@ -3,12 +3,12 @@
 # its shape, its panels and --min-loop are. It's CPU time that's compared, so other work on the
 # machine matters little.
 set -eu
+. "$(dirname "$0")/helpers.sh"
 
 TIMEFORMAT=%3U
-huge=9223372036854775807
 
 # Takes a limit in milliseconds and more options, and sets `took` to the milliseconds that it took.
-draw() {
+time_drawing() {
   local limit=$1
   shift
   (
@@ -23,16 +23,10 @@ draw() {
 # Takes --min-loop and the options that close the design in. `open` is the open wall's time.
 keeps_up() {
   local limit=$((5 * open + 500))
-  draw "$limit" --min-loop "$@" && return
+  time_drawing "$limit" --min-loop "$@" && return
   echo "the map '$(cat map)' on $width by $height, with seed $seed, takes $open ms when it's open,"
   echo "but fails or takes over $limit ms with --min-loop $*"
   exit 1
-}
-
-# Takes the number of panels across and down, and gives the options that frame each of them.
-panels() {
-  for ((i = 0; i <= $1; i++)); do echo "--clear $((i * (width - 1) / $1)),0,1,$height"; done
-  for ((i = 0; i <= $2; i++)); do echo "--clear 0,$((i * (height - 1) / $2)),$width,1"; done
 }
 
 seed=0
@@ -41,16 +35,18 @@ for map in '#' 5 . '#4.6.#'; do
   for shape in '240 240' '4000 24' '16 4000'; do
     read -r width height <<< "$shape"
     seed=$((seed + 1))
-    for min_loop in 1500 40000 $huge; do
-      draw 60000 --min-loop $min_loop
+    for min_loop in 1500 40000 $greatest_min_loop; do
+      time_drawing 60000 --min-loop $min_loop
       open=$took
-      keeps_up $min_loop $(panels 1 1)
+      keeps_up $min_loop $(frame $width $height)
     done
 
-    keeps_up $huge $(panels $((width > 100 ? 3 : 1)) $((height > 100 ? 2 : 1)))
+    keeps_up $greatest_min_loop \
+      $(frame $width $height $((width > 100 ? 3 : 1)) $((height > 100 ? 2 : 1)))
 
     # With a gap in its frame, a design has one very long path that isn't a loop.
-    keeps_up $huge $(panels 1 1 | sed '$d') --clear "4,$((height - 1)),$((width - 4)),1"
+    keeps_up $greatest_min_loop $(frame $width $height | sed '$d') \
+      --clear "4,$((height - 1)),$((width - 4)),1"
   done
 done
 
@@ -60,13 +56,13 @@ width=200
 height=200
 for map in '#' . '#4.6.#'; do
   echo "$map" > map
-  draw 60000 --min-loop $huge
+  time_drawing 60000 --min-loop $greatest_min_loop
   open=$took
   reached=$((width * height / 2))
   missed=$((2 * width * height))
   while ((missed - reached > 1)); do
     min_loop=$(((reached + missed) / 2))
-    keeps_up $min_loop $(panels 1 1)
+    keeps_up $min_loop $(frame $width $height)
     if grep -q ' 0 left ' summary; then reached=$min_loop; else missed=$min_loop; fi
   done
 

@@ -1,19 +1,25 @@
 #!/bin/sh
-# Draws a wall of a million cells, and the longest and the tallest walls that are allowed, and
-# large walls with much kept clear.
+# Runs the largest inputs, and checks that:
+# - walls of a million cells, even the longest and the tallest, have all their paths and no
+#   undersized loop;
+# - with much kept clear, the clear cells are counted, and no path ends inside the wall;
+# - pipes that are too wide are refused, and the widest that fit change nothing else;
+# - a framed wall can be joined into one loop;
+# - a wall of one cell too many is refused, and leaves the saved picture alone.
 set -eu
+. "$(dirname "$0")/helpers.sh"
 
 # Every opening on the border has to be the end of a path, so there are width + height open ones.
-draw() {
+draw_open() {
   "$PROGRAM" --width "$1" --height "$2" -o wall.svg 2> summary
   test "$(grep '^<path ' wall.svg | grep -vc ' Z"')" = "$(($1 + $2))"
   test "$(tail -n 1 wall.svg)" = '</svg>'
   grep -q ' 0 left ' summary
 }
 
-draw 1003 997
-draw 1000000 1
-draw 1 1000000
+draw_open 1003 997
+draw_open 1000000 1
+draw_open 1 1000000
 
 # Takes the map's file, the number of clear cells and the options. No path may end inside the wall.
 draw_around() {
@@ -40,11 +46,7 @@ draw_around vents 62,500
 widen() {
   widest=$1
   shift
-  code=0
-  "$PROGRAM" "$@" --pipe-width 50 > printed 2> refusal || code=$?
-  test "$code" = 2
-  test ! -s printed
-  grep -q "it may be 5 to $widest$" refusal
+  expect_refusal 2 "it may be 5 to $widest$" "$@" --pipe-width 50
 
   "$PROGRAM" "$@" --pipe-width "$widest" -o bold.svg 2> bold_summary
   sed "3s/stroke-width=\"320\"/stroke-width=\"${widest}0\"/" wall.svg | cmp - bold.svg
@@ -52,7 +54,7 @@ widen() {
 }
 
 widen 33 vents --width 1000 --height 1000
-draw 1000 1000
+draw_open 1000 1000
 widen 41 --width 1000 --height 1000
 
 # These thousand rectangles overlap, and together they're 599 by 509 cells.
@@ -63,19 +65,14 @@ draw_around slope 304,891 $(awk 'BEGIN {
 
 # With a frame and the greatest --min-loop, the whole wall is joined into one loop.
 echo '#' > busy
-draw_around busy 3,996 --min-loop 9223372036854775807 \
-  --clear 0,0,1000,1 --clear 0,0,1,1000 --clear 999,0,1,1000 --clear 0,999,1000,1
+draw_around busy 3,996 --min-loop $greatest_min_loop $(frame 1000 1000)
 grep -q ' 1 path, .* 1 left ' summary
 
 # A million cells are allowed, and one more isn't.
-echo . | "$PROGRAM" - --width 1000 --height 1000 --min-loop 0 -o wall.svg > printed 2> summary
+draw . --width 1000 --height 1000 --min-loop 0 -o wall.svg
 grep -q ' 15,625 tiles' summary
 test ! -s printed
 
 cp wall.svg kept.svg
-code=0
-"$PROGRAM" --width 101 --height 9901 -o wall.svg > printed 2> refusal || code=$?
-test "$code" = 2
-grep -q '101 by 9,901 cells is too large' refusal
-test ! -s printed
+expect_refusal 2 '101 by 9,901 cells is too large' --width 101 --height 9901 -o wall.svg
 cmp wall.svg kept.svg
