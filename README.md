@@ -1,16 +1,22 @@
 # Winding tiles
 
-Draws a wall of winding pipes that never cross, as an SVG. You give it a rough map of where the wall should be busy or calm. It covers the wall with square tiles 1, 2, 4 and 8 cells wide, joins the openings on each tile's rim in pairs, turns or rewires tiles to absorb the little loops, and gives each path a color.
+This command helps a muralist design a wall of winding pipes that never cross. You give it a rough map of where the wall should be busy or calm, and it draws the wall as an SVG picture.
 
-## Running it
+The wall is a grid of square cells. The program covers it with tiles that are 1, 2, 4 or 8 cells wide, using small ones where the map is busy. Pipes join the openings on each tile's rim in pairs, and run on from tile to tile to make paths. It then turns or rewires tiles to absorb little loops into longer paths, and gives each path a color.
 
-Build it with `stet release`, which writes out/main.
+## Drawing a wall
 
+From this folder, build the program and draw the default design, a river. Then open river.svg in a web browser.
+
+    stet release
     out/main > river.svg
+
+To choose the design, name a map's file, or give `-` to read one from standard input:
+
     out/main maps/ring.txt --palette plaster --seed 4 -o ring.svg
     printf '..#\n.#.\n#..\n' | out/main - --width 48 --height 48 --min-loop 60 -o slope.svg
 
-A map is rows of equal length, of digits from 0 for calm to 9 for busy. `.` is 0, `#` is 9, and `x` is kept clear. It's stretched or shrunk to fit the wall, so it can be of any size. Without one, you get maps/river.txt.
+A map is rows of equal length, of digits from 0 for calm to 9 for busy. `.` is 0, `#` is 9, and `x` is kept clear. It's stretched or shrunk to fit the wall, so it can be of any size. The river's is maps/river.txt.
 
 | Mark | 0 to 2 | 3 or 4 | 5 or 6 | 7 to 9 |
 |-|-|-|-|-|
@@ -19,16 +25,20 @@ A map is rows of equal length, of digits from 0 for calm to 9 for busy. `.` is 0
 | Option | Default | |
 |-|-|-|
 | `--width N`, `--height N` | 80, 48 | The wall's size in cells. Width times height may be at most 1,000,000. Multiples of 8 let the largest tiles reach the border. |
-| `--min-loop N` | 16 | Absorb loops that are shorter than N cells. 0 keeps them all. |
+| `--min-loop N` | 16 | A loop that's shorter than N cells is undersized, and is absorbed if it can be. 0 keeps them all. |
 | `--seed N` | 1 | Each seed gives another picture. |
 | `--palette NAME` | night | `night`, `plaster` or `lagoon`. |
 | `--pipe-width N` | 32 | The pipes' width in hundredths of a cell, a whole number from 5 to 50. |
 | `--clear X,Y,W,H` | | Keep a rectangle clear. It may be given many times. |
-| `-o FILE` | | Save the picture, and don't print it. It can only be saved as SVG, so a name that ends in `.png`, `.ppm`, `.jpg`, `.jpeg` or `.pdf` is refused, in capitals or small letters. |
+| `-o FILE` | | Save the picture, and don't print it. It can only be saved as SVG, so a name that ends in `.png`, `.ppm`, `.jpg`, `.jpeg` or `.pdf` is refused, in capitals or small letters. So is the map's own file. |
 
-It says on standard error how many undersized loops it found, how many are left, and how many cells it kept clear, if any. It exits with 1 for a mistake in the map, 2 for a wrong option, a name with one of those endings, a wall that's too large, a rectangle that sticks out, a wall with no room for a tile, pipes that are too wide for the picture or a map that can't be read, and 3 if the picture can't be written.
+A line on standard error says how many tiles and paths there are, how many undersized loops were found and are left, and how many cells were kept clear, if any. If there's no picture, it gives the reason, and so does the exit code:
 
-A wall of a million cells takes about 2 seconds and up to 360 MB. A `--min-loop` in the thousands or above is slower, since it follows paths much further: up to 3 seconds for 500 by 500, and about 10 seconds and 480 MB for a million cells. Those times hold whether the design is open or closed in, as one panel or as several.
+| Code | Reason |
+|-|-|
+| 1 | The map has a mistake. |
+| 2 | An option is wrong, the wall is too large, a rectangle sticks out, the map can't be read, the name for `-o` is refused, there's no room for a tile, or the pipes are too wide for the picture. |
+| 3 | The picture couldn't be written. |
 
 ## Doors, windows and gables
 
@@ -36,23 +46,45 @@ A wall of a million cells takes about 2 seconds and up to 360 MB. A `--min-loop`
 
     out/main --clear 10,24,12,24 --clear 44,12,22,16 -o house.svg
 
-For an odd shape, put `x` in the map. A cell is clear if any of its area is under an `x`, once the map is fitted to the wall. An `x` is neither calm nor busy, so only the other marks decide the tiles beside it. You can use both ways together, as for this gable with a door:
+For an odd shape, put `x` in the map. A cell is clear if any of its area is under an `x`, once the map is fitted to the wall. An `x` is neither calm nor busy, so only the other marks decide the tiles beside it. A slope needs about one mark for each cell, or it comes out in big steps. You can use both ways together, as for this gable with a door:
 
-    printf 'xxx..xxx\nxx.44.xx\nx.4##4.x\n.4####4.\n........\n' |
-      out/main - --width 48 --height 40 --clear 20,28,8,12 -o gable.svg
+    out/main maps/gable.txt --width 48 --height 40 --clear 20,28,8,12 -o gable.svg
 
 A clear cell shows only the wall's color. The cells that touch it, by a side or a corner, are margin, and have no tiles. A pipe that enters the margin turns back in a bend of a quarter, a half or three quarters of a circle, so none stops there, and no paint comes within a third of a cell of what's clear. Clear cells count toward the limit on a wall's size.
+
+## A panel in one unbroken line
+
+Keep a frame clear all around the design, so that no pipe can run off the wall and every path is a loop. Then give a `--min-loop` that no loop can reach, so that they're all joined:
+
+    out/main --min-loop 1000000 -o panel.svg \
+      --clear 0,0,80,1 --clear 0,47,80,1 --clear 0,0,1,48 --clear 79,0,1,48
+
+This reports "1 path", and the one undersized loop that's left is your line. Check that count for a design of your own, since parts that are cut off from each other by clear cells can't be joined.
 
 ## Matching your brush
 
 With 10 cm cells, `--pipe-width 25` shows what a 25 mm brush will paint. The width changes nothing else, so you can try one design in a fine line and in a bold one:
 
     out/main --seed 4 --pipe-width 10 -o fine.svg
-    out/main --seed 4 --pipe-width 40 -o bold.svg
+    out/main --seed 4 --pipe-width 30 -o bold.svg
+
+In the busy parts, pipes pass 0.414 of a cell apart, from middle to middle, so the bare wall between them is that much less their width. With 10 cm cells, a width of 10 leaves 31 mm, 30 leaves 11 mm, and the default of 32 leaves 9 mm. At 40 there's only 1.4 mm, and the pipes look fused.
 
 Any width up to 33 fits every picture. Paths never move to make room, so a wider one is refused if it would spoil yours, and the message gives the widest that fits.
 - Paint has to stay a third of a cell from what's kept clear. Nearly every wall with something clear has a bend half a cell from it, and so takes up to 33.
-- Pipes mustn't touch. Most other walls have two that pass 0.414 of a cell apart, and so take up to 41. A small, calm one may take 50.
+- Pipes mustn't touch. Most other walls have two that pass as close as in a busy part, and so take up to 41. A small, calm one may take 50.
+
+## How long it takes
+
+The default wall is drawn at once. A large `--min-loop` slows a large wall, since paths are followed much further. These are rough figures for a million cells, which is the most that a wall can have:
+
+| `--min-loop` | Time | Memory, at most |
+|-|-|-|
+| 16, the default | 2 seconds | 360 MB |
+| 2000 | 15 seconds | 360 MB |
+| Anything greater, even a billion | 10 seconds | 480 MB |
+
+2000 is the slowest because the program only remembers shortcuts along its paths above that. A wall of 500 by 500 takes up to about 3 seconds. The figures hold whether the design is open or closed in, as one panel or as several.
 
 ## What's proved, and what isn't
 
