@@ -86,52 +86,50 @@ The default wall is drawn at once. A large `--min-loop` slows a large wall, sinc
 
 2000 is the slowest because the program only remembers shortcuts along its paths above that. A wall of 500 by 500 takes up to about 3 seconds. The figures hold whether the design is open or closed in, as one panel or as several.
 
-## What's proved, and what isn't
+## What's proved, and what's only tested
 
-The proofs cover every run that finishes, and are about the wall as the program holds it: its tiles, the pipes that join their openings, the bends in the margin, and the paths and their colors. Three jobs that all the rules depend on are only tested:
-- Reading the options and the map, and passing on the map, `--min-loop`, `--seed` and `--palette` unchanged.
-- Shaping the curves, and measuring their lengths and the gaps between them. So it isn't proved that the drawn pipes never cross or touch.
-- Writing the SVG and the counts, and printing or saving them.
+A proof covers every run that finishes, while a test covers just the cases that it tries. The proofs are about the plan of the wall inside the program: its tiles, which openings its pipes and bends join, and its paths and their colors.
 
-**Proved**
-- The wall is of the size you asked for. Every cell that's neither clear nor margin is under exactly one tile, no other cell is under any, and no tile sticks out. The clear cells are just those in a rectangle, or even partly under an `x`.
-- An opening that faces another tile meets exactly one of that tile's openings. One that faces the margin has a bend, which leads to exactly one other opening or to the border.
-- Every path closes, or has both ends on the border. Every pipe is on exactly one path, once.
-- Each tile joins all of its openings in pairs, and never in a way that would force two pipes to cross. For a rewiring, that's checked on every call.
-- Each path is given one color, which isn't the wall's. Paths at neighboring openings of a tile get different colors, and so do paths that were found to pass close, in a tile or in the margin. Finding those is only tested.
-- A tile is only changed if that leaves fewer undersized loops on the whole wall. The counts of loops found, loops left and changes made are right. Both hold when a long path is followed by remembered shortcuts, since none is ever out of date. That a helpful change is ever found, and telling a turn from a rewiring, are only tested.
-- No tile is larger than any of its cells allows. No larger tile could take its place, given that a tile has to fit on the wall, keep out of the margin and sit at a multiple of its size. Working out from the map what a cell allows is only tested.
-- Making the picture reads no clock, file or outside randomness.
-- A wall of more than 1,000,000 cells gets exit code 2, with no map read, nothing on standard output and no file touched. No other wall is refused as too large. That its picture is the same as before there was a limit is only tested.
-- No tile touches a clear cell. A bend is made of quarter circles, and where each one ends, its paint is at least a third of a cell from every clear cell, at any width that's drawn. That the rest of its paint is too, and that a tile's paint stays in the tile, is only tested.
-- The width that you asked for is the one that's handed to the code that writes the SVG.
-- A width of up to 33 is never refused as too wide. A greater one is refused if, and only if, one of a bend's quarter circles ends half a cell from a clear cell, or two pipes in one tile are measured to be too close for it. That this is enough to keep pipes apart between tiles and in the margin is only tested, and so is the widest width that the message offers.
-- If the name given to `-o` is found to have a refused ending, no picture is made, printed or saved, and no file is changed. The exit code is 2, unless the map has a mistake. Recognizing the endings is only tested.
-- A rectangle that sticks out, a wall with no room for a tile or a width that's too wide for the picture gets exit code 2, with nothing printed on standard output or saved. A wall is only said to have no room if every cell is clear or margin.
+### Proved
 
-**Checked on every run**
-- A tile's curves are only used if every two of its pipes are measured to be at least 0.39 of a cell apart, from middle to middle. It's proved that no pair is skipped.
+**The tiles follow the map.** The wall is of the size you asked for, and its clear cells are just those in a rectangle or under an `x`. Every cell that's neither clear nor margin is under exactly one tile, no other cell is under any, and no tile sticks out. Each tile is as large as it can be, given that it has to be allowed by all of its cells, fit on the wall, keep out of the margin and sit at a multiple of its size.
+
+**No pipe stops dead or forks.** Each tile joins all of its openings in pairs, never in a way that would force two pipes to cross. An opening that faces another tile meets exactly one opening there. One that faces the margin has a bend, which leads to exactly one other opening or to the border. Every pipe is on exactly one path, once, and every path closes or has both ends on the border.
+
+**Neighbors differ in color.** Each path is given one color, which isn't the wall's. Paths at neighboring openings of a tile get different colors, and so do paths that were found to pass close, in a tile or in the margin.
+
+**Every change helps.** A tile is only changed if that leaves fewer undersized loops on the whole wall, and the counts of loops found, loops left and changes made are right. No remembered shortcut is ever out of date.
+
+**The width is yours, or it's refused.** The width that you asked for is the one that's handed to the code that writes the SVG. Up to 33 is never refused as too wide. More is refused if, and only if, one of a bend's quarter circles ends half a cell from a clear cell, or two pipes in one tile are measured to be too close for it. Where each quarter circle ends, its paint is at least a third of a cell from every clear cell.
+
+**These refusals print no picture, and change no file.**
+- A wall of more than 1,000,000 cells gets exit code 2 before the map is read. No other wall is refused as too large.
+- A rectangle that sticks out, a wall with no room for a tile, or a width that's too wide gets exit code 2. A wall only has no room if every cell is clear or margin.
+- A name that's found to have a refused ending gets exit code 2, unless the map has a mistake, and no picture is made.
+
+**Nothing else affects the picture.** Making it reads no clock, file or outside randomness.
+
+### Checked on every run
+
+- A rewiring is only used if it forces no pipes to cross. A tile's curves are only used if every two are measured to be at least 0.39 of a cell apart, from middle to middle, and it's proved that no pair is skipped.
 - The program stops if a path is left without a free color. Paths that don't cross always leave one, but that isn't proved.
-- After each round of changes, the whole wall's undersized loops are counted again, and the program stops if the count didn't fall by what the changes promised.
-- The program stops if a tile is given pipes that were made for another size, a pipe's length is negative, or two shortcuts take in the same pipe.
+- After each round of changes, it counts the undersized loops again, and stops if the count didn't fall by what the changes promised.
+- It also stops if a tile is given pipes that were made for another size, a pipe's length is negative, or two shortcuts take in the same pipe.
 
-**Only tested**
-- The picture draws each opening in its place, its pipes never touch, and each path is one stroke that closes or ends at the border. The tests read the SVG back and measure it. They also try every curve that a tile can have, to see that it stays in its tile.
-- In the finished picture, the margin has just the bends that it should, and no paint is within a third of a cell of a rectangle or an `x`, even with the widest pipes that are allowed.
-- In the finished picture, the widest pipes that are allowed don't touch, in a tile, across a seam or in the margin. With nothing kept clear, any wider would, to within 0.003 of a cell.
-- The width is written once, for all the pipes, and the rest of the picture and the counts are as they are without it.
-- In the finished picture, strokes that are side by side on a rim or pass close differ in color, the tiles are where the map asks for them, and the undersized loops are as many as were counted.
-- If a turn or a rewiring of a tile would help, one is found, and it's the gentlest.
-- No change would have helped a tile that's passed over, and shortcuts change no choice. Five framed designs give the pictures and the counts that they give without either.
-- A design that's closed in takes at most five times as long as the same wall left open, plus half a second. That's tried on busy and calm walls of three shapes and up to 96,000 cells, in one panel and in several.
-- Each of the five endings is refused in any mix of capitals, and names that only look like them are saved.
-- The map is read, and blended or averaged, as a slow model says, with each `x` left out. Turning it around turns what it asks for.
-- Each option reaches the picture, and a seed repeats it.
-- Five walls, one of them of a million cells, give the pictures and the counts that they gave before there was a limit, a way to keep cells clear or `--pipe-width`.
-- The picture has the wall's shape, at 24 pixels to a cell, and the wall's color fills it.
-- On the default wall with an all-calm map, over half of the pipe's length is in arcs with a radius of a cell or more, for seeds 1 to 20.
-- Each number in the line on standard error is the one that its words name, and a change that's called a turn does turn its tile.
-- A saved picture is replaced whole or not at all.
-- `--out` never replaces the map, whether that's named, linked to or redirected to standard input. But a map that's piped in, as by `cat map |`, isn't protected.
+### Only tested
 
-The claims are beside the code, and their longer proofs are in src/proofs/. `stet prove --list-claims` lists them.
+**Reading what you ask for.** The map and each option reach the picture, and a seed repeats it. The map is read, and blended into the size of tile that each cell allows, as a slow, plain version of that code says. Turning the map around turns what it asks for. Each refused ending is recognized in any mix of capitals, and names that only look like one are saved.
+
+**Shaping and measuring the curves.** This includes their lengths, their gaps and which of them pass close, so it isn't proved that the drawn pipes never cross or touch. The tests try every curve that a tile can have, to see that its paint stays in the tile. They also measure finished pictures with the widest pipes that a refusal offers. Those don't touch in a tile, between tiles or in the margin, and none of their paint is within a third of a cell of what's clear. With nothing kept clear, any wider would touch, to within 0.003 of a cell. On the default wall with an all-calm map, over half of the pipe's length is in arcs with a radius of a cell or more, for seeds 1 to 20.
+
+**Finding a change.** If a turn or a rewiring of a tile would help, one is found, and it's the one with the gentlest arcs. A change that's called a turn does turn its tile. No change would have helped a tile that's passed over to save time, and shortcuts change no choice.
+
+**Writing the picture and the counts.** The tests read the SVG back, to see that its tiles, openings, bends, colors and undersized loops are those of the plan, and that each path is one stroke. It has the wall's shape, at 24 pixels to a cell, and the wall's color fills it. The width is written once, for all the pipes, and changes nothing else. Each number on standard error is the one that its words name. Five open walls and five framed ones are compared with recorded checksums.
+
+**Printing and saving.** A saved picture is replaced whole or not at all. `-o` never replaces the map, whether that's named, linked to or redirected to standard input. But a map that's piped in, as by `cat map |`, isn't protected.
+
+**Speed.** A design that's closed in takes at most five times as long as the same wall left open, plus half a second. That's tried on busy and calm walls of three shapes and up to 96,000 cells, in one panel and in several.
+
+## Working on it
+
+NOTES.md has the rules. src/main.stet is the command, and `paint` in src/mural.stet takes a map through each stage to a picture. The claims are beside the code, their longer proofs are in src/proofs/, and `stet prove --list-claims` lists them. Each module's tests are beside it, src/command/ has more for the command as a whole, and the scripts in test/ run the built program. To check a change, run `stet prove --thorough` and `stet test --thorough --scripts`.
